@@ -1,0 +1,55 @@
+fn rosters_of(groups: [(Str, [Str])]) -> Rosters {
+  Map.of(groups, ((group, members)) => (copy group, Set.of(members.map(person => copy person))))
+}
+
+fn license_after(changes: [Change], rosters: Rosters) -> License {
+  var license = License {}
+  for change in changes { _ = license.apply(change, rosters) }
+  license
+}
+
+fn License.holders(self) -> List<Text> { @seats.keys().sorted() }
+
+test "a person who is reached through three groups holds one seat" {
+  rosters = rosters_of([("art", ["ann"]), ("math", ["ann"]), ("music", ["ann"])])
+  var license = license_after([:buy(1), :grant_to_person("ann")], rosters)
+  for group in rosters.keys() {
+    expect license.apply(:grant_to_group(group), rosters) == SeatChanges { taken: [], freed: [] }
+  }
+
+  expect license.holders() == ["ann"]
+}
+
+test "leaving a group frees a seat only if nothing else covers its holder" {
+  var license = license_after(
+    [:buy(3), :grant_to_group("art"), :grant_to_group("math"), :grant_to_person("bo")],
+    rosters_of([("art", ["ann", "bo", "cy"]), ("math", ["ann"])]),
+  )
+  changes = license.apply(:follow_rosters, rosters_of([("art", []), ("math", ["ann"])]))
+  expect changes == SeatChanges { taken: [], freed: ["cy"] }
+  expect license.holders() == ["ann", "bo"]
+}
+
+test "a grant that doesn't fit is refused whole" {
+  rosters = rosters_of([("art", ["ann", "bo", "cy"])])
+  var license = license_after([:buy(2)], rosters)
+  before = copy license
+  expect license.apply(:grant_to_group("art"), rosters) fails Shortage { needed: 3, purchased: 2 }
+  expect license == before
+}
+
+test "a seat that's freed can be taken in the same change" {
+  var license = license_after([:buy(1), :grant_to_group("art")], rosters_of([("art", ["ann"])]))
+  changes = license.apply(:follow_rosters, rosters_of([("art", ["bo"])]))
+  expect changes == SeatChanges { taken: ["bo"], freed: ["ann"] }
+}
+
+test "only seats that are free can be retired" {
+  var license = license_after([:buy(2), :buy(1), :grant_to_person("ann"), :retire(2)], Map())
+  expect license.apply(:retire(1), Map()) fails Shortage { needed: 1, purchased: 0 }
+
+  _ = license.apply(:revoke(Grantees { people: Set.of(["ann"]) }), Map())
+  expect license.apply(:retire(2), Map()) fails Shortage { needed: 0, purchased: -1 }
+  _ = license.apply(:retire(1), Map())
+  expect license.purchased() == 0
+}
