@@ -7,4 +7,4 @@ limits src/main.stet
 
   // Other modules reach a table only through what its store exports.
   only src/license_store may use server/tables
-  nobody may use db.unchecked
+  only src/license_store may use db.unchecked

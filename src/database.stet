@@ -1,5 +1,6 @@
 // The tables.
 import server/db
+import server/db_group
 import server/idempotency_sql
 
 pub type Migrations {}
@@ -12,5 +13,16 @@ pub Migrations is db.Schema {
     db.app_id("7a8d93c7cd160731"),
     idempotency_sql.create_table,
     db.step("create_product", "create table product (name text primary key)"),
+    db_group.create_table,
+    db.step(
+      "create_purchase",
+      """
+        create table purchase (
+          id bigserial primary key,
+          product text not null references product,
+          seats integer not null);
+        create index purchase_by_product on purchase (product, id)
+        """,
+    ),
   ]
 }

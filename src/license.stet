@@ -1,12 +1,13 @@
 // The rules for one product's seats, on plain values.
 import maps
+import sql { Row }
 
 // How many seats one purchase adds, or one retirement takes away.
 pub type Quantity = Int where 1 <= it <= 1_000_000
 
 // Negative for seats that were retired.
 pub type SignedQuantity = Int where -1_000_000 <= it <= 1_000_000
-pub data Purchase { seats: SignedQuantity }
+pub data Purchase is Row { seats: SignedQuantity }
 
 // These say all that they need to by their keys.
 pub data Grant {}

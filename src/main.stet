@@ -11,6 +11,7 @@ import server/http
 import ./access
 import ./database
 import ./products
+import ./refusals
 
 fn add_routes(edit router: http.Router<Text>) {
   products.add_routes(edit router)
@@ -46,7 +47,7 @@ fn main() {
         port,
         http_config,
         request => access.sign_in(request, admin_token),
-        http.json_errors,
+        refusals.respond,
         add_routes,
       )
     }

@@ -34,3 +34,44 @@ test "the administrator adds a product under a name that's free" {
     expect add(admin, "/products", "CAD").status() == 400
   })
 }
+
+fn buy(admin: TestClient, product: Str, seats: Int) -> Reply {
+  admin.post("/products/{product}/purchases", json.object().put("seats", seats).finish())
+}
+
+fn retire(admin: TestClient, product: Str, seats: Int) -> Reply {
+  admin.post("/products/{product}/retirements", json.object().put("seats", seats).finish())
+}
+
+fn add_product(admin: TestClient, name: Str, seats: Int) {
+  expect add(admin, "/products", name).status() == 201
+  expect buy(admin, name, seats).status() == 204
+}
+
+test "seats are bought and retired, but not more than there are" {
+  with_server(admin => {
+    add_product(admin, "cad", 5)
+    expect buy(admin, "cad", 2).status() == 204
+    expect retire(admin, "cad", 3).status() == 204
+    expect retire(admin, "cad", 5).text_at("code") == "not_enough_seats"
+    expect admin.get("/products/cad").int_at("purchased") == 4
+    expect admin.get("/products").text_at("items.0.name") == "cad"
+
+    for seats in [0, -1, 1_000_001] {
+      expect buy(admin, "cad", seats).status() == 400
+      expect retire(admin, "cad", seats).status() == 400
+    }
+
+    expect buy(admin, "paint", 1).status() == 404 and admin.get("/products/paint").status() == 404
+  })
+}
+
+test "a retry doesn't buy twice, even if a reply is lost" {
+  with_server(admin => {
+    add_product(admin, "cad", 1)
+    retrying = admin.with_header("idempotency-key", "order 7")
+    _ = simulate(only: [:lost_reply], () => buy(retrying, "cad", 10))
+    expect buy(retrying, "cad", 10).status() == 204
+    expect admin.get("/products/cad").int_at("purchased") == 11
+  })
+}
