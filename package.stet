@@ -6,5 +6,5 @@ limits src/main.stet
   may connect to $DATABASE_URL
 
   // Other modules reach a table only through what its store exports.
-  only src/license_store may use server/tables
+  only src/directory_store, src/license_store may use server/tables
   only src/license_store may use db.unchecked

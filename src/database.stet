@@ -24,5 +24,21 @@ pub Migrations is db.Schema {
         create index purchase_by_product on purchase (product, id)
         """,
     ),
+    db.step(
+      "create_person_and_seat",
+      """
+        create table person (name text primary key);
+        create table person_grant (
+          product text references product,
+          person text references person,
+          primary key (product, person));
+        create index person_grant_by_person on person_grant (person);
+        create table seat (
+          product text references product,
+          person text references person,
+          primary key (product, person));
+        create index seat_by_person on seat (person)
+        """,
+    ),
   ]
 }

@@ -10,8 +10,8 @@ pub type SignedQuantity = Int where -1_000_000 <= it <= 1_000_000
 pub data Purchase is Row { seats: SignedQuantity }
 
 // These say all that they need to by their keys.
-pub data Grant {}
-pub data Seat {}
+pub data Grant is Row {}
+pub data Seat is Row {}
 
 // What has been bought of one product, who it's granted to, and who holds its seats. Seats are
 // keyed by person, so nobody can hold two.
@@ -26,6 +26,8 @@ pub data License {
 pub type Rosters = Map<Text, Set<Text>>
 
 pub data Grantees { people: Set<Text> = Set(), groups: Set<Text> = Set() }
+
+pub fn Grantees.of_person(person: Text) -> Grantees { Grantees { people: Set.of([person]) } }
 
 // `follow_rosters` is for when only the groups' members have changed.
 pub type Change =

@@ -48,7 +48,7 @@ test "only seats that are free can be retired" {
   var license = license_after([:buy(2), :buy(1), :grant_to_person("ann"), :retire(2)], Map())
   expect license.apply(:retire(1), Map()) fails Shortage { needed: 1, purchased: 0 }
 
-  _ = license.apply(:revoke(Grantees { people: Set.of(["ann"]) }), Map())
+  _ = license.apply(:revoke(Grantees.of_person("ann")), Map())
   expect license.apply(:retire(2), Map()) fails Shortage { needed: 0, purchased: -1 }
   _ = license.apply(:retire(1), Map())
   expect license.purchased() == 0

@@ -10,10 +10,12 @@ import server/db { Db }
 import server/http
 import ./access
 import ./database
+import ./people
 import ./products
 import ./refusals
 
 fn add_routes(edit router: http.Router<Text>) {
+  people.add_routes(edit router)
   products.add_routes(edit router)
   router.health("/healthz", () => true)
 }

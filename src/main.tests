@@ -75,3 +75,62 @@ test "a retry doesn't buy twice, even if a reply is lost" {
     expect admin.get("/products/cad").int_at("purchased") == 11
   })
 }
+
+// ## Direct grants
+
+fn add_people(admin: TestClient, people: [Str]) {
+  for person in people { expect add(admin, "/people", person).status() == 201 }
+}
+
+// Returns one field of each of a list's items.
+fn listed(client: TestClient, path: Str, field: Str) -> List<Text> {
+  page = client.get(path)
+  List.filled_by(page.int_at("items.size"), at => page.text_at("items.{at}.{field}"))
+}
+
+fn holders(admin: TestClient, product: Str) -> List<Text> {
+  listed(admin, "/products/{product}/seats", "person")
+}
+
+test "a direct grant takes one seat, while there's one to take" {
+  with_server(admin => {
+    add_product(admin, "cad", 1)
+    add_people(admin, ["ann", "bo"])
+    expect add(admin, "/people", "ann").text_at("code") == "name_taken"
+    for _ in 0..2 {
+      expect admin.put("/products/cad/people/ann", "").status() == 204
+    }
+
+    expect admin.get("/products/cad").int_at("assigned") == 1
+
+    refused = admin.put("/products/cad/people/bo", "")
+    expect refused.status() == 409
+    expect refused.text_at("error") == "That would leave cad with 2 assigned and 1 purchased."
+    expect retire(admin, "cad", 1).status() == 409
+
+    expect admin.delete("/products/cad/people/ann").status() == 204
+    expect admin.put("/products/cad/people/bo", "").status() == 204
+    expect holders(admin, "cad") == ["bo"]
+
+    expect admin.put("/products/cad/people/cy", "").text_at("code") == "unknown_person"
+    expect admin.put("/products/paint/people/bo", "").text_at("code") == "unknown_product"
+  })
+}
+
+test "removing a person frees all of their seats, and a namesake doesn't inherit them" {
+  with_server(admin => {
+    add_people(admin, ["ann", "bo"])
+    for product in ["cad", "paint"] {
+      add_product(admin, product, 2)
+      for person in ["ann", "bo"] { _ = admin.put("/products/{product}/people/{person}", "") }
+    }
+
+    expect admin.delete("/people/ann").status() == 204
+    expect admin.delete("/people/ann").status() == 404
+    expect listed(admin, "/people", "name") == ["bo"]
+
+    add_people(admin, ["ann"])
+    expect buy(admin, "cad", 1).status() == 204
+    expect holders(admin, "cad") == ["bo"] and holders(admin, "paint") == ["bo"]
+  })
+}

@@ -6,8 +6,9 @@ import server/http
 import server/owned
 import server/verbs { Verbs }
 import ./access { Admin }
-import ./license { Quantity }
-import ./license_store { Product }
+import ./directory_store
+import ./license { Grantees, Quantity }
+import ./license_store { Holder, Product }
 import ./names { Name }
 
 pub fn add_routes(edit router: http.Router<Text>) {
@@ -16,11 +17,12 @@ pub fn add_routes(edit router: http.Router<Text>) {
   router.read("GET /products/:product", show_product)
   router.change("POST /products/:product/purchases", buy_seats)
   router.change("POST /products/:product/retirements", retire_seats)
+  router.query("GET /products/:product/seats", list_seats)
+  router.change("PUT /products/:product/people/:person", grant_to_person)
+  router.change("DELETE /products/:product/people/:person", revoke_from_person)
 }
 
-type Paging = owned.Wanted<1000>
-
-fn list_products(_: Admin, paging: Paging) -> Page<Product> {
+fn list_products(_: Admin, paging: owned.Wanted<1000>) -> Page<Product> {
   db.page<Product>(license_store.products(), "name", paging.page())
 }
 
@@ -45,4 +47,21 @@ fn buy_seats(_: Admin, edit tx: Tx, product: Name, order: Order) {
 fn retire_seats(_: Admin, edit tx: Tx, product: Name, order: Order) {
   license_store.check_product(edit tx, product)
   _ = license_store.update(edit tx, product, :retire(order.seats))
+}
+
+fn list_seats(_: Admin, edit tx: Tx, product: Name, paging: owned.Wanted<1000>) -> Page<Holder> {
+  license_store.check_product(edit tx, product)
+  tx.page<Holder>(license_store.holders_of(product), "person", paging.page())
+}
+
+fn grant_to_person(_: Admin, edit tx: Tx, product: Name, person: Name) {
+  license_store.check_product(edit tx, product)
+  directory_store.check_person(edit tx, person)
+  _ = license_store.update(edit tx, product, :grant_to_person(person))
+}
+
+fn revoke_from_person(_: Admin, edit tx: Tx, product: Name, person: Name) {
+  license_store.check_product(edit tx, product)
+  directory_store.check_person(edit tx, person)
+  _ = license_store.update(edit tx, product, :revoke(Grantees.of_person(person)))
 }

@@ -1,0 +1,37 @@
+// The routes for people.
+import json { Json }
+import server/db { Page, Tx }
+import server/http
+import server/owned
+import server/verbs { Verbs }
+import ./access { Admin }
+import ./directory_store { Person }
+import ./license { Grantees }
+import ./license_store
+import ./names { Name }
+
+pub fn add_routes(edit router: http.Router<Text>) {
+  router.read("GET /people", list_people)
+  router.change("POST /people", add_person)
+  router.change("DELETE /people/:person", remove_person)
+}
+
+fn list_people(_: Admin, paging: owned.Wanted<1000>) -> Page<Person> {
+  db.page<Person>(directory_store.people(), "name", paging.page())
+}
+
+data NewPerson is Json { name: Name }
+
+fn add_person(_: Admin, edit tx: Tx, new: NewPerson) -> http.Response {
+  directory_store.add_person(edit tx, new.name)
+  http.empty(201)
+}
+
+fn remove_person(_: Admin, edit tx: Tx, person: Name) {
+  directory_store.check_person(edit tx, person)
+  for product in license_store.products_held_by(edit tx, person) {
+    _ = license_store.update(edit tx, product, :revoke(Grantees.of_person(person)))
+  }
+
+  directory_store.remove_people(edit tx, [copy person])
+}
