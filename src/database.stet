@@ -40,5 +40,21 @@ pub Migrations is db.Schema {
         create index seat_by_person on seat (person)
         """,
     ),
+    db.step(
+      "create_group",
+      """
+        create table staff_group (name text primary key);
+        create table membership (
+          group_name text references staff_group on delete cascade,
+          person text references person,
+          primary key (group_name, person));
+        create index membership_by_person on membership (person);
+        create table group_grant (
+          product text references product,
+          group_name text references staff_group,
+          primary key (product, group_name));
+        create index group_grant_by_group on group_grant (group_name)
+        """,
+    ),
   ]
 }

@@ -1,13 +1,23 @@
-// The only module that writes people.
+// The only module that writes people, groups and memberships. Whoever changes a membership has to
+// update the licenses of that group in the same transaction.
 import error
 import json { Json }
 import sql { Row }
 import server/db { Tx }
 import server/tables
+import ./license { Rosters }
 import ./names { Name }
 
 type People {}
 People is tables.Shared { name = "person" }
+
+type Groups {}
+Groups is tables.Shared { name = "staff_group" }
+
+type Memberships {}
+Memberships is tables.Shared { name = "membership" }
+
+// ## People
 
 pub data Person is Json, Row { name: Text }
 
@@ -28,7 +38,77 @@ pub fn add_person(edit tx: Tx, name: Name) {
   }
 }
 
-// The database refuses this while any of them has a grant or a seat.
+// The database refuses this while any of them has a grant, a seat or a membership.
 pub fn remove_people(edit tx: Tx, names: [Text]) {
   tx.execute("delete from {People.rows()} where name = any({names})")
+}
+
+// ## Groups
+
+pub data Group is Json, Row { name: Text }
+
+pub fn groups() -> sql.Rows<Group> { "select name from {Groups.rows()}" }
+
+pub fn check_group(edit tx: Tx, name: Str) {
+  if tx.one<Text>("select name from {Groups.rows()} where name = {name}") is none {
+    fail error.new(404, "No group has that name.", code: "unknown_group")
+  }
+}
+
+pub fn add_group(edit tx: Tx, name: Name) {
+  added = tx.execute_and_count(
+    "insert into {Groups.rows()} (name) values ({name}) on conflict do nothing"
+  )
+  if added == 0 {
+    fail error.conflict("A group has that name.", code: "name_taken")
+  }
+}
+
+// The database refuses this while any of them has a grant. Their memberships go with them.
+pub fn remove_groups(edit tx: Tx, names: [Text]) {
+  tx.execute("delete from {Groups.rows()} where name = any({names})")
+}
+
+// ## Memberships
+
+pub data Membership is Row { group_name: Text, person: Text }
+
+pub fn memberships() -> sql.Rows<Membership> {
+  "select group_name, person from {Memberships.rows()}"
+}
+
+pub fn members_of(group: Str) -> sql.Rows<Person> {
+  """
+    select name from {People.rows()}
+    where name in (select person from {Memberships.rows()} where group_name = {group})
+    """
+}
+
+data Roster is Row { name: Text, members: Set<Text> }
+
+pub fn rosters(edit tx: Tx, group_names: [Text]) -> Rosters {
+  found = tx.all<Roster>("""
+    select
+      name,
+      array(select person from {Memberships.rows()} where group_name = staff_group.name) as members
+    from {Groups.rows()} where name = any({group_names})
+    """)
+  var by_group = Map<Text, Set<Text>>()
+  for roster in take found { by_group.put(roster.name, roster.members) }
+  by_group
+}
+
+pub fn add_members(edit tx: Tx, group: Text, members: [Text]) {
+  rows = members.map(person => Membership { group_name: group, person })
+  _ = tx.insert_all(Memberships.rows(), rows, on_conflict: "do nothing")
+}
+
+pub fn remove_members(edit tx: Tx, group: Str, members: [Text]) {
+  tx.execute(
+    "delete from {Memberships.rows()} where group_name = {group} and person = any({members})"
+  )
+}
+
+pub fn remove_from_all_groups(edit tx: Tx, person: Str) {
+  tx.execute("delete from {Memberships.rows()} where person = {person}")
 }

@@ -28,6 +28,7 @@ pub type Rosters = Map<Text, Set<Text>>
 pub data Grantees { people: Set<Text> = Set(), groups: Set<Text> = Set() }
 
 pub fn Grantees.of_person(person: Text) -> Grantees { Grantees { people: Set.of([person]) } }
+pub fn Grantees.of_group(group: Text) -> Grantees { Grantees { groups: Set.of([group]) } }
 
 // `follow_rosters` is for when only the groups' members have changed.
 pub type Change =

@@ -5,6 +5,7 @@ import sql { Row }
 import server/db { Tx }
 import server/db_group
 import server/tables
+import ./directory_store
 import ./license { Change, License, SeatChanges, Shortage }
 import ./names { Name }
 import ./refusals
@@ -18,10 +19,14 @@ Purchases is tables.Shared { name = "purchase" }
 type PersonGrants {}
 PersonGrants is tables.Shared { name = "person_grant" }
 
+type GroupGrants {}
+GroupGrants is tables.Shared { name = "group_grant" }
+
 type Seats {}
 Seats is tables.Shared { name = "seat" }
 
-pub data Product is Json, Row { name: Text, purchased: Int, assigned: Int }
+// `groups` are those that it's granted to.
+pub data Product is Json, Row { name: Text, purchased: Int, assigned: Int, groups: List<Text> }
 
 pub fn products() -> sql.Rows<Product> {
   """
@@ -29,12 +34,17 @@ pub fn products() -> sql.Rows<Product> {
       name,
       (select coalesce(sum(seats), 0) from {Purchases.rows()} where purchase.product = product.name)
         as purchased,
-      (select count(*) from {Seats.rows()} where seat.product = product.name) as assigned
+      (select count(*) from {Seats.rows()} where seat.product = product.name) as assigned,
+      array(
+        select group_name from {GroupGrants.rows()} where group_grant.product = product.name
+        order by group_name
+      ) as groups
     from {Products.rows()}
     """
 }
 
-pub data Holder is Json, Row { person: Text, is_direct: Bool }
+// A seat's holder, with the direct grant and the groups that cover them.
+pub data Holder is Json, Row { person: Text, is_direct: Bool, groups: List<Text> }
 
 pub fn holders_of(product: Str) -> sql.Rows<Holder> {
   """
@@ -43,13 +53,25 @@ pub fn holders_of(product: Str) -> sql.Rows<Holder> {
       exists (
         select 1 from {PersonGrants.rows()}
         where person_grant.product = seat.product and person_grant.person = seat.person
-      ) as is_direct
+      ) as is_direct,
+      array(
+        select group_name
+        from {GroupGrants.rows()} join {directory_store.memberships()} membership using (group_name)
+        where group_grant.product = seat.product and membership.person = seat.person
+        order by group_name
+      ) as groups
     from {Seats.rows()} where product = {product}
     """
 }
 
 pub fn products_held_by(edit tx: Tx, person: Str) -> List<Text> {
   tx.all<Text>("select product from {Seats.rows()} where person = {person} order by product")
+}
+
+pub fn products_granted_to(edit tx: Tx, group: Str) -> List<Text> {
+  tx.all<Text>(
+    "select product from {GroupGrants.rows()} where group_name = {group} order by product"
+  )
 }
 
 pub fn add_product(edit tx: Tx, name: Name) {
@@ -70,21 +92,31 @@ pub fn check_product(edit tx: Tx, name: Str) {
 fn license_tables(edit stored: License, edit group: db_group.Tables) {
   group.rows("purchase (product, id)", edit stored.purchases)
   group.rows_by_text("person_grant (product, person)", edit stored.person_grants)
+  group.rows_by_text("group_grant (product, group_name)", edit stored.group_grants)
   group.rows_by_text("seat (product, person)", edit stored.seats)
 }
 
-// Locks a product's license, and saves the change to it. Fails with 409 if that would leave it
-// short of seats, which undoes the rest of the transaction too.
-pub fn update(edit tx: Tx, product: Text, change: Change) -> SeatChanges {
-  (seat_changes, _) = db_group.update(
-    edit tx,
-    db_group.key([copy product]),
-    License {},
-    license_tables,
-    License.is_within_limit,
-    stored => stored.apply(change, Map()) catch shortage {
-      fail refusals.not_enough_seats(product, shortage)
-    },
+// Locks each product's license and saves the change to it, going by the memberships as they now are
+// in this transaction. Pass the products in order, so that two calls can't deadlock. Fails with 409
+// if one would be short of seats, which undoes the whole transaction.
+pub fn update(edit tx: Tx, product_names: [Text], change: Change) -> List<SeatChanges> {
+  var granted = tx.all<Text>(
+    "select distinct group_name from {GroupGrants.rows()} where product = any({product_names})"
   )
-  seat_changes
+  if change is :grant_to_group(group) { granted.push(group) }
+  rosters = directory_store.rosters(edit tx, granted)
+
+  product_names.map(product => {
+    (seat_changes, _) = db_group.update(
+      edit tx,
+      db_group.key([copy product]),
+      License {},
+      license_tables,
+      License.is_within_limit,
+      stored => stored.apply(change, rosters) catch shortage {
+        fail refusals.not_enough_seats(product, shortage)
+      },
+    )
+    seat_changes
+  })
 }

@@ -10,11 +10,13 @@ import server/db { Db }
 import server/http
 import ./access
 import ./database
+import ./groups
 import ./people
 import ./products
 import ./refusals
 
 fn add_routes(edit router: http.Router<Text>) {
+  groups.add_routes(edit router)
   people.add_routes(edit router)
   products.add_routes(edit router)
   router.health("/healthz", () => true)

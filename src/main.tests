@@ -134,3 +134,83 @@ test "removing a person frees all of their seats, and a namesake doesn't inherit
     expect holders(admin, "cad") == ["bo"] and holders(admin, "paint") == ["bo"]
   })
 }
+
+// ## Groups
+
+fn join(admin: TestClient, group: Str, person: Str) -> Reply {
+  admin.put("/groups/{group}/members/{person}", "")
+}
+
+fn grant(admin: TestClient, product: Str, group: Str) -> Reply {
+  admin.put("/products/{product}/groups/{group}", "")
+}
+
+fn add_group(admin: TestClient, name: Str, members: [Str]) {
+  expect add(admin, "/groups", name).status() == 201
+  for person in members { expect join(admin, name, person).status() == 204 }
+}
+
+test "a person in three groups holds one seat, until the last path to them is gone" {
+  with_server(admin => {
+    add_product(admin, "cad", 1)
+    add_people(admin, ["ann"])
+    for group in ["art", "math", "music"] {
+      add_group(admin, group, ["ann"])
+      expect grant(admin, "cad", group).status() == 204
+    }
+
+    expect admin.put("/products/cad/people/ann", "").status() == 204
+    expect admin.get("/products/cad").body
+      == `{"name":"cad","purchased":1,"assigned":1,"groups":["art","math","music"]}`
+    expect admin.get("/products/cad/seats").json_at("items")
+      == `[{"person":"ann","is_direct":true,"groups":["art","math","music"]}]`
+
+    // Whichever path goes last is the one that frees the seat.
+    paths = [
+      "/groups/art/members/ann",
+      "/products/cad/groups/math",
+      "/groups/music",
+      "/products/cad/people/ann",
+    ]
+    last = each(0..4)
+    for at in 1..=4 {
+      expect holders(admin, "cad") == ["ann"]
+      expect admin.delete(paths[(last + at) % 4]).status() == 204
+    }
+
+    expect holders(admin, "cad").is_empty()
+  })
+}
+
+test "joining a group is refused whole if one of its products is full" {
+  with_server(admin => {
+    add_people(admin, ["ann", "bo"])
+    add_group(admin, "art", ["ann"])
+    add_product(admin, "cad", 5)
+    add_product(admin, "paint", 1)
+    for product in ["cad", "paint"] { expect grant(admin, product, "art").status() == 204 }
+
+    expect join(admin, "art", "bo").text_at("error")
+      == "That would leave paint with 2 assigned and 1 purchased."
+    expect listed(admin, "/groups/art/members", "name") == ["ann"]
+    expect holders(admin, "cad") == ["ann"] and holders(admin, "paint") == ["ann"]
+  })
+}
+
+test "a group's seats are reclaimed with it, and a member's with them" {
+  with_server(admin => {
+    add_people(admin, ["ann", "bo", "cy"])
+    add_group(admin, "art", ["ann", "bo", "cy"])
+    add_group(admin, "math", ["bo", "cy"])
+    add_product(admin, "cad", 3)
+    for group in ["art", "math"] { expect grant(admin, "cad", group).status() == 204 }
+
+    expect admin.delete("/people/cy").status() == 204
+    expect admin.delete("/groups/art").status() == 204
+    expect holders(admin, "cad") == ["bo"] and listed(admin, "/groups", "name") == ["math"]
+    expect join(admin, "art", "ann").text_at("code") == "unknown_group"
+
+    add_group(admin, "art", ["ann"])
+    expect holders(admin, "cad") == ["bo"]
+  })
+}

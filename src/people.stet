@@ -29,9 +29,8 @@ fn add_person(_: Admin, edit tx: Tx, new: NewPerson) -> http.Response {
 
 fn remove_person(_: Admin, edit tx: Tx, person: Name) {
   directory_store.check_person(edit tx, person)
-  for product in license_store.products_held_by(edit tx, person) {
-    _ = license_store.update(edit tx, product, :revoke(Grantees.of_person(person)))
-  }
-
+  directory_store.remove_from_all_groups(edit tx, person)
+  products = license_store.products_held_by(edit tx, person)
+  _ = license_store.update(edit tx, products, :revoke(Grantees.of_person(person)))
   directory_store.remove_people(edit tx, [copy person])
 }

@@ -7,7 +7,7 @@ import server/owned
 import server/verbs { Verbs }
 import ./access { Admin }
 import ./directory_store
-import ./license { Grantees, Quantity }
+import ./license { Change, Grantees, Quantity }
 import ./license_store { Holder, Product }
 import ./names { Name }
 
@@ -20,6 +20,8 @@ pub fn add_routes(edit router: http.Router<Text>) {
   router.query("GET /products/:product/seats", list_seats)
   router.change("PUT /products/:product/people/:person", grant_to_person)
   router.change("DELETE /products/:product/people/:person", revoke_from_person)
+  router.change("PUT /products/:product/groups/:group", grant_to_group)
+  router.change("DELETE /products/:product/groups/:group", revoke_from_group)
 }
 
 fn list_products(_: Admin, paging: owned.Wanted<1000>) -> Page<Product> {
@@ -40,13 +42,11 @@ fn show_product(_: Admin, product: Name) -> Product {
 data Order is Json { seats: Quantity }
 
 fn buy_seats(_: Admin, edit tx: Tx, product: Name, order: Order) {
-  license_store.check_product(edit tx, product)
-  _ = license_store.update(edit tx, product, :buy(order.seats))
+  update_license(edit tx, product, :buy(order.seats))
 }
 
 fn retire_seats(_: Admin, edit tx: Tx, product: Name, order: Order) {
-  license_store.check_product(edit tx, product)
-  _ = license_store.update(edit tx, product, :retire(order.seats))
+  update_license(edit tx, product, :retire(order.seats))
 }
 
 fn list_seats(_: Admin, edit tx: Tx, product: Name, paging: owned.Wanted<1000>) -> Page<Holder> {
@@ -55,13 +55,26 @@ fn list_seats(_: Admin, edit tx: Tx, product: Name, paging: owned.Wanted<1000>) 
 }
 
 fn grant_to_person(_: Admin, edit tx: Tx, product: Name, person: Name) {
-  license_store.check_product(edit tx, product)
   directory_store.check_person(edit tx, person)
-  _ = license_store.update(edit tx, product, :grant_to_person(person))
+  update_license(edit tx, product, :grant_to_person(person))
 }
 
 fn revoke_from_person(_: Admin, edit tx: Tx, product: Name, person: Name) {
-  license_store.check_product(edit tx, product)
   directory_store.check_person(edit tx, person)
-  _ = license_store.update(edit tx, product, :revoke(Grantees.of_person(person)))
+  update_license(edit tx, product, :revoke(Grantees.of_person(person)))
+}
+
+fn grant_to_group(_: Admin, edit tx: Tx, product: Name, group: Name) {
+  directory_store.check_group(edit tx, group)
+  update_license(edit tx, product, :grant_to_group(group))
+}
+
+fn revoke_from_group(_: Admin, edit tx: Tx, product: Name, group: Name) {
+  directory_store.check_group(edit tx, group)
+  update_license(edit tx, product, :revoke(Grantees.of_group(group)))
+}
+
+fn update_license(edit tx: Tx, product: Name, change: Change) {
+  license_store.check_product(edit tx, product)
+  _ = license_store.update(edit tx, [copy product], change)
 }

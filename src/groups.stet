@@ -1,0 +1,61 @@
+// The routes for groups and their members.
+import json { Json }
+import server/db { Page, Tx }
+import server/http
+import server/owned
+import server/verbs { Verbs }
+import ./access { Admin }
+import ./directory_store { Group, Person }
+import ./license { Change, Grantees }
+import ./license_store
+import ./names { Name }
+
+pub fn add_routes(edit router: http.Router<Text>) {
+  router.read("GET /groups", list_groups)
+  router.change("POST /groups", add_group)
+  router.change("DELETE /groups/:group", remove_group)
+  router.query("GET /groups/:group/members", list_members)
+  router.change("PUT /groups/:group/members/:person", add_member)
+  router.change("DELETE /groups/:group/members/:person", remove_member)
+}
+
+fn list_groups(_: Admin, paging: owned.Wanted<1000>) -> Page<Group> {
+  db.page<Group>(directory_store.groups(), "name", paging.page())
+}
+
+data NewGroup is Json { name: Name }
+
+fn add_group(_: Admin, edit tx: Tx, new: NewGroup) -> http.Response {
+  directory_store.add_group(edit tx, new.name)
+  http.empty(201)
+}
+
+fn remove_group(_: Admin, edit tx: Tx, group: Name) {
+  directory_store.check_group(edit tx, group)
+  update_licenses_of(edit tx, group, :revoke(Grantees.of_group(group)))
+  directory_store.remove_groups(edit tx, [copy group])
+}
+
+fn list_members(_: Admin, edit tx: Tx, group: Name, paging: owned.Wanted<1000>) -> Page<Person> {
+  directory_store.check_group(edit tx, group)
+  tx.page<Person>(directory_store.members_of(group), "name", paging.page())
+}
+
+fn add_member(_: Admin, edit tx: Tx, group: Name, person: Name) {
+  directory_store.check_group(edit tx, group)
+  directory_store.check_person(edit tx, person)
+  directory_store.add_members(edit tx, group, [copy person])
+  update_licenses_of(edit tx, group, :follow_rosters)
+}
+
+fn remove_member(_: Admin, edit tx: Tx, group: Name, person: Name) {
+  directory_store.check_group(edit tx, group)
+  directory_store.check_person(edit tx, person)
+  directory_store.remove_members(edit tx, group, [copy person])
+  update_licenses_of(edit tx, group, :follow_rosters)
+}
+
+fn update_licenses_of(edit tx: Tx, group: Name, change: Change) {
+  products = license_store.products_granted_to(edit tx, group)
+  _ = license_store.update(edit tx, products, change)
+}
