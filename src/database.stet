@@ -56,5 +56,12 @@ pub Migrations is db.Schema {
         create index group_grant_by_group on group_grant (group_name)
         """,
     ),
+    db.step(
+      "add_source",
+      """
+        alter table person add source text not null default 'manual';
+        alter table staff_group add source text not null default 'manual'
+        """,
+    ),
   ]
 }

@@ -5,6 +5,7 @@ import json { Json }
 import sql { Row }
 import server/db { Tx }
 import server/tables
+import ./directory { Directory, Source }
 import ./license { Rosters }
 import ./names { Name }
 
@@ -19,9 +20,9 @@ Memberships is tables.Shared { name = "membership" }
 
 // ## People
 
-pub data Person is Json, Row { name: Text }
+pub data Person is Json, Row { name: Text, source: Source }
 
-pub fn people() -> sql.Rows<Person> { "select name from {People.rows()}" }
+pub fn people() -> sql.Rows<Person> { "select name, source from {People.rows()}" }
 
 pub fn check_person(edit tx: Tx, name: Str) {
   if tx.one<Text>("select name from {People.rows()} where name = {name}") is none {
@@ -45,9 +46,9 @@ pub fn remove_people(edit tx: Tx, names: [Text]) {
 
 // ## Groups
 
-pub data Group is Json, Row { name: Text }
+pub data Group is Json, Row { name: Text, source: Source }
 
-pub fn groups() -> sql.Rows<Group> { "select name from {Groups.rows()}" }
+pub fn groups() -> sql.Rows<Group> { "select name, source from {Groups.rows()}" }
 
 pub fn check_group(edit tx: Tx, name: Str) {
   if tx.one<Text>("select name from {Groups.rows()} where name = {name}") is none {
@@ -79,7 +80,7 @@ pub fn memberships() -> sql.Rows<Membership> {
 
 pub fn members_of(group: Str) -> sql.Rows<Person> {
   """
-    select name from {People.rows()}
+    select name, source from {People.rows()}
     where name in (select person from {Memberships.rows()} where group_name = {group})
     """
 }
@@ -111,4 +112,16 @@ pub fn remove_members(edit tx: Tx, group: Str, members: [Text]) {
 
 pub fn remove_from_all_groups(edit tx: Tx, person: Str) {
   tx.execute("delete from {Memberships.rows()} where person = {person}")
+}
+
+// ## The whole directory
+
+pub fn load(edit tx: Tx) -> Directory {
+  all_people = tx.all<Person>("select * from {people()}")
+  all_groups = tx.all<Group>("select * from {groups()}")
+  Directory {
+    people: Map.of(all_people, person => (person.name, person.source)),
+    groups: Map.of(all_groups, group => (group.name, group.source)),
+    rosters: rosters(edit tx, all_groups.map(group => group.name)),
+  }
 }

@@ -6,7 +6,7 @@ import server/db { Tx }
 import server/db_group
 import server/tables
 import ./directory_store
-import ./license { Change, License, SeatChanges, Shortage }
+import ./license { Change, Grant, License, Purchase, Seat, SeatChanges, Shortage }
 import ./names { Name }
 import ./refusals
 
@@ -64,6 +64,10 @@ pub fn holders_of(product: Str) -> sql.Rows<Holder> {
     """
 }
 
+pub fn product_names(edit tx: Tx) -> List<Text> {
+  tx.all<Text>("select name from {Products.rows()} order by name")
+}
+
 pub fn products_held_by(edit tx: Tx, person: Str) -> List<Text> {
   tx.all<Text>("select product from {Seats.rows()} where person = {person} order by product")
 }
@@ -89,6 +93,22 @@ pub fn check_product(edit tx: Tx, name: Str) {
   }
 }
 
+data StoredPurchase is Row { id: Int, purchase: Purchase }
+
+// Reads what `update` would, without the lock, which is a write.
+pub fn load(edit tx: Tx, product: Str) -> License {
+  purchases = tx.all<StoredPurchase>("select * from {Purchases.rows()} where product = {product}")
+  people = tx.all<Text>("select person from {PersonGrants.rows()} where product = {product}")
+  groups = tx.all<Text>("select group_name from {GroupGrants.rows()} where product = {product}")
+  holders = tx.all<Text>("select person from {Seats.rows()} where product = {product}")
+  License {
+    purchases: Map.of(purchases, stored => (stored.id, stored.purchase)),
+    person_grants: Map.of(people, person => (person, Grant {})),
+    group_grants: Map.of(groups, group => (group, Grant {})),
+    seats: Map.of(holders, person => (person, Seat {})),
+  }
+}
+
 fn license_tables(edit stored: License, edit group: db_group.Tables) {
   group.rows("purchase (product, id)", edit stored.purchases)
   group.rows_by_text("person_grant (product, person)", edit stored.person_grants)
@@ -99,14 +119,14 @@ fn license_tables(edit stored: License, edit group: db_group.Tables) {
 // Locks each product's license and saves the change to it, going by the memberships as they now are
 // in this transaction. Pass the products in order, so that two calls can't deadlock. Fails with 409
 // if one would be short of seats, which undoes the whole transaction.
-pub fn update(edit tx: Tx, product_names: [Text], change: Change) -> List<SeatChanges> {
+pub fn update(edit tx: Tx, names: [Text], change: Change) -> List<SeatChanges> {
   var granted = tx.all<Text>(
-    "select distinct group_name from {GroupGrants.rows()} where product = any({product_names})"
+    "select distinct group_name from {GroupGrants.rows()} where product = any({names})"
   )
   if change is :grant_to_group(group) { granted.push(group) }
   rosters = directory_store.rosters(edit tx, granted)
 
-  product_names.map(product => {
+  names.map(product => {
     (seat_changes, _) = db_group.update(
       edit tx,
       db_group.key([copy product]),

@@ -14,11 +14,13 @@ import ./groups
 import ./people
 import ./products
 import ./refusals
+import ./sync
 
 fn add_routes(edit router: http.Router<Text>) {
   groups.add_routes(edit router)
   people.add_routes(edit router)
   products.add_routes(edit router)
+  sync.add_routes(edit router)
   router.health("/healthz", () => true)
 }
 

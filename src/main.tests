@@ -214,3 +214,48 @@ test "a group's seats are reclaimed with it, and a member's with them" {
     expect holders(admin, "cad") == ["bo"]
   })
 }
+
+// ## Dry reconciles
+
+// Every row that a change can write, including the counts in the licenses' locks.
+fn stored_rows() -> List<List<Text?>> {
+  test_db.rows("""
+    select 'product', t::text from product t union all select 'purchase', t::text from purchase t
+    union all select 'person', t::text from person t
+    union all select 'group', t::text from staff_group t
+    union all select 'membership', t::text from membership t
+    union all select 'person_grant', t::text from person_grant t
+    union all select 'group_grant', t::text from group_grant t
+    union all select 'seat', t::text from seat t union all select 'lock', t::text from st_group t
+    order by 1, 2
+    """)
+}
+
+test "a dry reconcile lists seats, reasons and shortages, and changes nothing" {
+  with_server(admin => {
+    add_people(admin, ["ann", "bo"])
+    add_group(admin, "art", ["ann", "bo"])
+    add_group(admin, "math", [])
+    add_product(admin, "cad", 2)
+    add_product(admin, "paint", 1)
+    for group in ["art", "math"] { expect grant(admin, "cad", group).status() == 204 }
+    before = stored_rows()
+
+    // Ann only moves between two groups that both have cad, so her seat isn't listed.
+    plan = admin.post(
+      "/reconcile",
+      `{"people":["ann","cy","di"],"groups":{"art":["cy"],"math":["ann","cy","di"]}}`,
+    )
+    expect plan.int_at("products.size") == 1 and plan.text_at("products.0.product") == "cad"
+    expect plan.json_at("products.0.freed")
+      == `[{"person":"bo","why":[{"reason":"left_group","group":"art"}]}]`
+    expect plan.int_at("products.0.taken.size") == 2
+    expect plan.json_at("products.0.taken.0.why")
+      == `[{"reason":"joined_group","group":"art"},{"reason":"joined_group","group":"math"}]`
+    expect plan.json_at("shortages") == `[{"product":"cad","needed":3,"purchased":2}]`
+    expect stored_rows() == before
+
+    refused = admin.post("/reconcile", `{"people":[],"groups":{"art":["cy"]}}`)
+    expect refused.status() == 400 and refused.text_at("code") == "unlisted_member"
+  })
+}

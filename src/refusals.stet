@@ -2,6 +2,7 @@
 import error
 import json
 import server/http
+import ./directory { UnlistedMember }
 import ./license { Shortage }
 
 pub fn not_enough_seats(product: Str, shortage: Shortage) -> error.Error {
@@ -9,6 +10,14 @@ pub fn not_enough_seats(product: Str, shortage: Shortage) -> error.Error {
     error.conflict(code: "not_enough_seats"),
     `That would leave {product} with {needed} assigned and {purchased} purchased.`,
     [("product", product), ("needed", "{shortage.needed}"), ("purchased", "{shortage.purchased}")],
+  )
+}
+
+pub fn unlisted_member(member: UnlistedMember) -> error.Error {
+  error.with_sentence(
+    error.new(400, code: "unlisted_member"),
+    `The group {group} has {person}, who isn't among the directory's people.`,
+    [("group", member.group), ("person", member.person)],
   )
 }
 

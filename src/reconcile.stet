@@ -1,0 +1,115 @@
+// Lists what a sync would change, and why, on plain values.
+import codec
+import json { Json }
+import sha256
+import ./directory { Directory, DirectoryChanges, Export }
+import ./license { Change, Grantees, License, Rosters }
+
+pub data InGroup { group: Text }
+
+pub type Reason =
+  | joined_group(InGroup)
+  | left_group(InGroup)
+  | group_removed(InGroup)
+  | person_removed
+
+pub Reason is Json { tag = :member("reason") }
+
+pub data ListedSeat is Json { person: Text, why: List<Reason> }
+
+// The grants that are revoked are those of the people and groups that are removed.
+pub data ProductChanges is Json {
+  product: Text,
+  taken: List<ListedSeat>,
+  freed: List<ListedSeat>,
+  revoked_from_people: List<Text>,
+  revoked_from_groups: List<Text>,
+}
+
+pub data ProductShortage is Json { product: Text, needed: Int, purchased: Int }
+
+// `products` has only those that change. A plan with any shortage can't be applied.
+pub data Plan is Json {
+  id: Text,
+  directory: DirectoryChanges,
+  products: List<ProductChanges>,
+  shortages: List<ProductShortage>,
+}
+
+// Builds a plan one product at a time, so that only one license has to be in memory.
+pub type Planner {
+  directory: DirectoryChanges,
+  rosters: Rosters,
+  removed: Grantees,
+  products: List<ProductChanges> = [],
+  shortages: List<ProductShortage> = [],
+}
+
+pub fn Planner.new(current: Directory, exported: Export) -> Planner {
+  next = current.after_sync(exported)
+  changes = current.changes_to(next)
+  Planner { removed: removed_by(changes), directory: changes, rosters: next.rosters }
+}
+
+pub fn removed_by(changes: DirectoryChanges) -> Grantees {
+  Grantees { people: Set.of(changes.people.removed), groups: Set.of(changes.groups.removed) }
+}
+
+pub fn Planner.add_product(edit self, product: Text, current: License) {
+  next = current.after(:revoke(@removed), @rosters)
+  if next == current { return }
+  if next.shortage() is some(shortage) {
+    @shortages.push(ProductShortage {
+      product,
+      needed: shortage.needed,
+      purchased: shortage.purchased,
+    })
+  }
+
+  seats = current.seat_changes_to(next)
+  (gains, losses) = @reasons(current)
+  @products.push(ProductChanges {
+    product,
+    taken: seats.taken.map(person => ListedSeat { person, why: reasons_of(person, gains) }),
+    freed: seats.freed.map(person => ListedSeat {
+      person,
+      why: if @removed.people.has(person) { [:person_removed] } else { reasons_of(person, losses) },
+    }),
+    revoked_from_people: @directory.people.removed.filter(
+      person => current.person_grants.has(person)
+    ),
+    revoked_from_groups: @directory.groups.removed.filter(group => current.group_grants.has(group)),
+  })
+}
+
+type Reasons = Map<Text, List<Reason>>
+
+// Returns the paths to this license that each person gains, and those that each loses.
+fn Planner.reasons(self, current: License) -> (Reasons, Reasons) {
+  var gains = Map<Text, List<Reason>>(), losses = Map<Text, List<Reason>>()
+  for roster in @directory.members {
+    if not current.group_grants.has(roster.group) { continue }
+    place = InGroup { group: roster.group }
+    loss: Reason = if @removed.groups.has(roster.group) {
+      :group_removed(place)
+    } else {
+      :left_group(place)
+    }
+
+    for person in roster.joined { gains.get_or_insert(person, []).push(:joined_group(place)) }
+    for person in roster.left { losses.get_or_insert(person, []).push(loss) }
+  }
+
+  (gains, losses)
+}
+
+fn reasons_of(person: Str, reasons: Reasons) -> List<Reason> {
+  reasons.get(person) else panic("the stored seats agree with the stored grants and memberships")
+}
+
+// The id is a hash of the changes, so a dry reconcile needn't save anything for a sync to tell that
+// it would make the same ones. It leaves out the shortages, which buying seats can mend.
+pub fn Planner.finish(take self) -> Plan {
+  id = codec.hex(sha256.sha256(json.encode((@directory, @products))))
+  Plan { id, directory: @directory, products: @products, shortages: @shortages }
+}
