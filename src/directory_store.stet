@@ -39,6 +39,16 @@ pub fn add_person(edit tx: Tx, name: Name) {
   }
 }
 
+// Adds these people for the sync, which adopts any who are there already.
+pub fn put_synced_people(edit tx: Tx, names: [Text]) {
+  rows = names.map(name => Person { name, source: :sync })
+  _ = tx.insert_all(
+    People.rows(),
+    rows,
+    on_conflict: "(name) do update set source = excluded.source",
+  )
+}
+
 // The database refuses this while any of them has a grant, a seat or a membership.
 pub fn remove_people(edit tx: Tx, names: [Text]) {
   tx.execute("delete from {People.rows()} where name = any({names})")
@@ -63,6 +73,16 @@ pub fn add_group(edit tx: Tx, name: Name) {
   if added == 0 {
     fail error.conflict("A group has that name.", code: "name_taken")
   }
+}
+
+// Adds these groups for the sync, which adopts any that are there already.
+pub fn put_synced_groups(edit tx: Tx, names: [Text]) {
+  rows = names.map(name => Group { name, source: :sync })
+  _ = tx.insert_all(
+    Groups.rows(),
+    rows,
+    on_conflict: "(name) do update set source = excluded.source",
+  )
 }
 
 // The database refuses this while any of them has a grant. Their memberships go with them.

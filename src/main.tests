@@ -259,3 +259,89 @@ test "a dry reconcile lists seats, reasons and shortages, and changes nothing" {
     expect refused.status() == 400 and refused.text_at("code") == "unlisted_member"
   })
 }
+
+// ## Applying a sync
+
+fn apply(client: TestClient, plan: Reply, directory: Str) -> Reply {
+  client.post("/sync?plan={plan.text_at("id")}", directory)
+}
+
+// Reconciles and applies, and returns the plan.
+fn run_sync(client: TestClient, directory: Str) -> Reply {
+  plan = client.post("/reconcile", directory)
+  applied = apply(client, plan, directory)
+  expect applied.status() == 200 and applied.body == plan.body
+  plan
+}
+
+// Ann and bo hold the only two seats of cad, through art.
+fn set_up_school(admin: TestClient) {
+  _ = run_sync(admin, `{"people":["ann","bo"],"groups":{"art":["ann","bo"]}}`)
+  add_product(admin, "cad", 2)
+  expect grant(admin, "cad", "art").status() == 204
+}
+
+const cy_replaces_bo: Str = `{"people":["ann","cy"],"groups":{"art":["ann","cy"]}}`
+
+test "a sync gives a leaver's seat to a newcomer, and then has nothing left to do" {
+  with_server(admin => {
+    set_up_school(admin)
+    expect admin.put("/products/cad/people/bo", "").status() == 204
+
+    plan = run_sync(admin, cy_replaces_bo)
+    expect plan.json_at("products.0.freed")
+      == `[{"person":"bo","why":[{"reason":"person_removed"}]}]`
+    expect plan.json_at("products.0.revoked_from_people") == `["bo"]`
+    expect holders(admin, "cad") == ["ann", "cy"]
+    expect listed(admin, "/people", "name") == ["ann", "cy"]
+
+    before = stored_rows()
+    expect apply(admin, plan, cy_replaces_bo).text_at("code") == "stale_plan"
+    expect run_sync(admin, cy_replaces_bo).int_at("products.size") == 0
+    expect stored_rows() == before
+  })
+}
+
+test "a group that leaves the directory frees the seats that only it covered" {
+  with_server(admin => {
+    set_up_school(admin)
+    add_group(admin, "launch", ["ann"])
+    expect grant(admin, "cad", "launch").status() == 204
+
+    plan = run_sync(admin, `{"people":["ann","bo"],"groups":{}}`)
+    expect plan.json_at("products.0.freed")
+      == `[{"person":"bo","why":[{"reason":"group_removed","group":"art"}]}]`
+    expect plan.json_at("products.0.revoked_from_groups") == `["art"]`
+    expect holders(admin, "cad") == ["ann"] and listed(admin, "/groups", "name") == ["launch"]
+  })
+}
+
+test "a sync that's short of seats is refused whole, and goes through once they're bought" {
+  with_server(admin => {
+    set_up_school(admin)
+    directory = `{"people":["ann","cy","di"],"groups":{"art":["ann","cy","di"],"math":[]}}`
+    plan = admin.post("/reconcile", directory)
+    before = stored_rows()
+    expect apply(admin, plan, directory).text_at("code") == "not_enough_seats"
+    expect stored_rows() == before
+
+    expect buy(admin, "cad", 1).status() == 204
+    expect apply(admin, plan, directory).status() == 200
+    expect holders(admin, "cad") == ["ann", "cy", "di"]
+  })
+}
+
+test "a sync is refused if it would do anything that its plan didn't list" {
+  with_server(admin => {
+    set_up_school(admin)
+    plan = admin.post("/reconcile", cy_replaces_bo)
+    expect admin.post("/sync", cy_replaces_bo).status() == 400
+    expect apply(admin, plan, `{"people":[],"groups":{}}`).text_at("code") == "stale_plan"
+
+    add_product(admin, "paint", 2)
+    expect grant(admin, "paint", "art").status() == 204
+    before = stored_rows()
+    expect apply(admin, plan, cy_replaces_bo).text_at("code") == "stale_plan"
+    expect stored_rows() == before
+  })
+}

@@ -3,7 +3,7 @@ import codec
 import json { Json }
 import sha256
 import ./directory { Directory, DirectoryChanges, Export }
-import ./license { Change, Grantees, License, Rosters }
+import ./license { Change, Grantees, License, Rosters, SeatChanges }
 
 pub data InGroup { group: Text }
 
@@ -24,6 +24,10 @@ pub data ProductChanges is Json {
   freed: List<ListedSeat>,
   revoked_from_people: List<Text>,
   revoked_from_groups: List<Text>,
+}
+
+pub fn ProductChanges.seat_changes(self) -> SeatChanges {
+  SeatChanges { taken: @taken.map(seat => seat.person), freed: @freed.map(seat => seat.person) }
 }
 
 pub data ProductShortage is Json { product: Text, needed: Int, purchased: Int }
