@@ -2,6 +2,8 @@
 import server/db
 import server/db_group
 import server/idempotency_sql
+import server/members_sql
+import server/session_sql
 
 pub type Migrations {}
 
@@ -63,5 +65,7 @@ pub Migrations is db.Schema {
         alter table staff_group add source text not null default 'manual'
         """,
     ),
+    members_sql.create_table,
+    session_sql.create_table,
   ]
 }

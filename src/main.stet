@@ -2,24 +2,29 @@
 // the database. NOTES.md lists the rules that must always hold.
 
 import cores
-import keys
 import settings
 import system
+import server/account
 import server/config
 import server/db { Db }
 import server/http
+import server/members
+import server/session
+import server/session_sql
 import ./access
 import ./database
 import ./groups
 import ./people
 import ./products
 import ./refusals
+import ./sessions
 import ./sync
 
 fn add_routes(edit router: http.Router<Text>) {
   groups.add_routes(edit router)
   people.add_routes(edit router)
   products.add_routes(edit router)
+  sessions.add_routes(edit router)
   sync.add_routes(edit router)
   router.health("/healthz", () => true)
 }
@@ -29,11 +34,6 @@ fn main() {
   system.private_file_modes()  // so that this machine's other users can't read what it saves
   host = settings.host("HOST") else "127.0.0.1"
   port = settings.port("PORT") else 8080
-  admin_token = Keys.get("ADMIN_TOKEN") else fail config.invalid("ADMIN_TOKEN", "it isn't set")
-  if not keys.has_min_size(admin_token, 16) {
-    fail config.invalid("ADMIN_TOKEN", "it's under 16 bytes, so it could be guessed")
-  }
-
   http_config = http.Config { max_body: 65_536, staff_role: access.admin_role }
 
   // Check the settings first, since a migration can't be undone.
@@ -44,18 +44,15 @@ fn main() {
   var opened = db.open_from_settings(db.all_serializable())
   opened.migrate<database.Migrations>()
 
-  // Up to four cores serve requests. They share what's created above, and the database's
-  // connections. Each has its own copy of anything that's created inside this call.
-  cores.each(config.core_count(port), _ => {
-    with Db = opened {
-      http.serve(
-        host,
-        port,
-        http_config,
-        request => access.sign_in(request, admin_token),
-        refusals.respond,
-        add_routes,
-      )
-    }
-  })
+  account.reserve_hash_memory()
+  session.bearer_only()
+
+  with Db = opened, session.Sessions = session_sql.in_db() {
+    members.add_admin_from_env("ADMIN_NAME", "ADMIN_PASSWORD", access.accounts, access.admin_role)
+
+    // Up to four cores serve requests, and share the database's connections.
+    cores.each(config.core_count(port), _ => {
+      http.serve(host, port, http_config, access.sign_in, refusals.respond, add_routes)
+    })
+  }
 }

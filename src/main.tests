@@ -7,17 +7,21 @@ import server/test_db
 
 with scenarios
 
-const admin_token: Str = "the admin's token for tests"
+const password: Str = "a password for tests"
 
 // The test database accepts any client, so its password is empty.
-with Keys, KeyChecks =
-  FakeKeys.with_keys([("DATABASE_URL", "".bytes), ("ADMIN_TOKEN", admin_token.bytes)])
+with Keys, KeyChecks = FakeKeys.with_keys([("DATABASE_URL", "".bytes)])
 
 // Gives the scene a client who is signed in as the administrator.
 fn with_server(scene: fn(TestClient)) {
-  test_db.run(main, database.Migrations.steps, () => {
-    scene(as_user("admin").with_header("authorization", "Bearer {admin_token}"))
+  settings = ["ADMIN_NAME=root", "ADMIN_PASSWORD={password}"]
+  test_db.run(main, database.Migrations.steps, settings: settings.map(line => line[..]), () => {
+    scene(as_user("admin").with_login(log_in(password)))
   })
+}
+
+fn log_in(typed: Str) -> Reply {
+  anonymous().post("/login", json.object().put("name", "root").put("password", typed).finish())
 }
 
 fn add(client: TestClient, path: Str, name: Str) -> Reply {
@@ -343,5 +347,23 @@ test "a sync is refused if it would do anything that its plan didn't list" {
     before = stored_rows()
     expect apply(admin, plan, cy_replaces_bo).text_at("code") == "stale_plan"
     expect stored_rows() == before
+  })
+}
+
+// ## Signing in
+
+test "a session needs the password, and ends at a logout or a new password" {
+  with_server(admin => {
+    expect log_in("a wrong guess").status() == 401
+
+    spare = as_user("spare").with_login(log_in(password))
+    expect spare.post("/logout", "").status() == 204
+    expect spare.get("/products").status() == 401 and admin.get("/products").status() == 200
+
+    body =
+      json.object().put("old_password", password).put("new_password", "a newer secret").finish()
+    renewed = as_user("renewed").with_login(admin.post("/password", body))
+    expect admin.get("/products").status() == 401 and renewed.get("/products").status() == 200
+    expect log_in(password).status() == 401 and log_in("a newer secret").status() == 200
   })
 }
