@@ -1,7 +1,10 @@
 // Who is calling. Nobody can sign up, so the only accounts are administrators' that main has added.
+import error
+import server/api_keys_sql
 import server/auth
 import server/http
 import server/members_sql
+import server/verbs
 
 pub const accounts = members_sql.Accounts {}
 pub const admin_role = 1
@@ -9,6 +12,22 @@ pub const admin_role = 1
 // A handler that takes this runs only for an administrator's session.
 pub type Admin = http.Staff<Text>
 
+// An administrator, or the script with a sync key. A key only gets as far as a route whose options
+// have `syncer_kinds`.
+pub check Syncer {}
+
+pub const syncer_kinds: [auth.Kind] = ["_", "device"]
+
+pub Syncer is verbs.Caller<Text> {
+  checks = ["administrator or sync key"]
+  fn admit(take by: http.SignedIn<Text>, _: (), edit _: verbs.NoDatabase) -> Syncer {
+    if by.role < admin_role and api_keys_sql.caller_key_id(by) is none { fail error.forbidden() }
+    Syncer {}
+  }
+}
+
 pub fn sign_in(request: http.SignInRequest) -> auth.SignIn<Text> {
-  members_sql.identify_caller(request, accounts)
+  by_session = members_sql.identify_caller(request, accounts)
+  if by_session is not :unknown { return by_session }
+  api_keys_sql.by_api_key(request.bearer(), members_sql.account_of)
 }

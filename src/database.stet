@@ -1,4 +1,5 @@
 // The tables.
+import server/api_keys_sql
 import server/db
 import server/db_group
 import server/idempotency_sql
@@ -67,5 +68,6 @@ pub Migrations is db.Schema {
     ),
     members_sql.create_table,
     session_sql.create_table,
+    api_keys_sql.create_table,
   ]
 }

@@ -19,6 +19,7 @@ import ./products
 import ./refusals
 import ./sessions
 import ./sync
+import ./sync_keys
 
 fn add_routes(edit router: http.Router<Text>) {
   groups.add_routes(edit router)
@@ -26,6 +27,7 @@ fn add_routes(edit router: http.Router<Text>) {
   products.add_routes(edit router)
   sessions.add_routes(edit router)
   sync.add_routes(edit router)
+  sync_keys.add_routes(edit router)
   router.health("/healthz", () => true)
 }
 

@@ -1,6 +1,7 @@
 // These tests run the real server beside an empty database, on a simulated network and clock.
 import json
 import keys { FakeKeys }
+import server/access_test { Customer }
 import server/db { Schema }
 import server/scenarios { Reply, TestClient, anonymous, as_user }
 import server/test_db
@@ -352,6 +353,13 @@ test "a sync is refused if it would do anything that its plan didn't list" {
 
 // ## Signing in
 
+fn change_password(admin: TestClient, new: Str) -> Reply {
+  admin.post(
+    "/password",
+    json.object().put("old_password", password).put("new_password", new).finish(),
+  )
+}
+
 test "a session needs the password, and ends at a logout or a new password" {
   with_server(admin => {
     expect log_in("a wrong guess").status() == 401
@@ -360,10 +368,61 @@ test "a session needs the password, and ends at a logout or a new password" {
     expect spare.post("/logout", "").status() == 204
     expect spare.get("/products").status() == 401 and admin.get("/products").status() == 200
 
-    body =
-      json.object().put("old_password", password).put("new_password", "a newer secret").finish()
-    renewed = as_user("renewed").with_login(admin.post("/password", body))
+    renewed = as_user("renewed").with_login(change_password(admin, "a newer secret"))
     expect admin.get("/products").status() == 401 and renewed.get("/products").status() == 200
     expect log_in(password).status() == 401 and log_in("a newer secret").status() == 200
   })
+}
+
+fn add_key(client: TestClient, typed: Str = password) -> Reply {
+  client.post("/keys", json.object().put("label", "nightly").put("password", typed).finish())
+}
+
+fn script_with(key: Reply) -> TestClient {
+  as_user("script").with_header("authorization", "Bearer {key.text_at("key")}")
+}
+
+test "a key syncs, even after a new password, until it's revoked" {
+  with_server(admin => {
+    set_up_school(admin)
+    expect add_key(admin, "a wrong guess").status() == 403
+    key = add_key(admin)
+    expect listed(admin, "/keys", "id") == [key.text_at("id")]
+    expect not admin.get("/keys").contains(key.text_at("key"))
+
+    expect change_password(script_with(key), "a newer secret").status() == 401
+    renewed = as_user("renewed").with_login(change_password(admin, "a newer secret"))
+    _ = run_sync(script_with(key), cy_replaces_bo)
+    expect holders(renewed, "cad") == ["ann", "cy"]
+
+    expect renewed.delete("/keys/mistyped").status() == 404
+    expect renewed.delete("/keys/{key.text_at("id")}").status() == 204
+    expect script_with(key).post("/reconcile", cy_replaces_bo).status() == 401
+  })
+}
+
+// This finds each route by itself, including any that are added later.
+test "a key is refused by every route but the sync's" {
+  set_time_limit(5m)
+  access_test.run(
+    scene => with_server(_ => scene()),
+    name => {
+      admin = as_user("admin").with_login(log_in(password))
+      add_people(admin, [name])
+      add_group(admin, name, [name])
+      add_product(admin, name, 9)
+      expect grant(admin, name, name).status() == 204
+      expect admin.put("/products/{name}/people/{name}", "").status() == 204
+      script = script_with(add_key(admin))
+      _ = run_sync(script, `{"people":[],"groups":{}}`)
+      Customer {
+        people: [admin, script],
+        refused: [(script, "/* except /reconcile /sync /login /healthz")],
+      }
+    },
+    [
+      :shared("/*"),
+      :untested("/password"),  // It would end the set-up's sessions, so the test above tries it.
+    ],
+  )
 }

@@ -4,7 +4,7 @@ import json
 import server/db { Tx }
 import server/http
 import server/verbs { Verbs }
-import ./access { Admin }
+import ./access { Syncer }
 import ./directory { DirectoryChanges, Export }
 import ./directory_store
 import ./license { Shortage }
@@ -13,10 +13,16 @@ import ./reconcile { Plan, Planner }
 import ./refusals
 
 // A whole directory is far larger than any other request.
-const limits = http.Options { max_body: 16 << 20, memory: 1 << 30, cpu: 30s, time_limit: 10m }
+const options = http.Options {
+  caller_kinds: access.syncer_kinds,
+  max_body: 16 << 20,
+  memory: 1 << 30,
+  cpu: 30s,
+  time_limit: 10m,
+}
 
 pub fn add_routes(edit router: http.Router<Text>) {
-  router.with(limits, group => {
+  router.with(options, group => {
     // It's a POST for the sake of its body. As a query, it runs in a transaction that can't write.
     group.query("POST /reconcile", dry_reconcile)
 
@@ -25,12 +31,12 @@ pub fn add_routes(edit router: http.Router<Text>) {
   })
 }
 
-fn dry_reconcile(_: Admin, edit tx: Tx, exported: Export) -> Plan { plan_for(edit tx, exported) }
+fn dry_reconcile(_: Syncer, edit tx: Tx, exported: Export) -> Plan { plan_for(edit tx, exported) }
 
 // The id of the plan that a dry reconcile gave for the same directory.
 data Approved is http.Query { plan: Text }
 
-fn apply_sync(_: Admin, edit tx: Tx, approved: Approved, exported: Export) -> http.Response {
+fn apply_sync(_: Syncer, edit tx: Tx, approved: Approved, exported: Export) -> http.Response {
   plan = plan_for(edit tx, exported)
   if plan.id != approved.plan {
     fail error.conflict(
