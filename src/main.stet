@@ -21,12 +21,19 @@ import ./sessions
 import ./sync
 import ./sync_keys
 
+// Even a small change loads every seat of the products that it touches, so it needs as much room as
+// the largest directory does.
+const license_work = http.Options { memory: 1 << 30, cpu: 30s, time_limit: 10m }
+
 fn add_routes(edit router: http.Router<Text>) {
-  groups.add_routes(edit router)
-  people.add_routes(edit router)
-  products.add_routes(edit router)
+  router.with(license_work, group => {
+    groups.add_routes(edit group)
+    people.add_routes(edit group)
+    products.add_routes(edit group)
+    sync.add_routes(edit group)
+  })
+
   sessions.add_routes(edit router)
-  sync.add_routes(edit router)
   sync_keys.add_routes(edit router)
   router.health("/healthz", () => true)
 }

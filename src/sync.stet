@@ -13,13 +13,7 @@ import ./reconcile { Plan, Planner }
 import ./refusals
 
 // A whole directory is far larger than any other request.
-const options = http.Options {
-  caller_kinds: access.syncer_kinds,
-  max_body: 16 << 20,
-  memory: 1 << 30,
-  cpu: 30s,
-  time_limit: 10m,
-}
+const options = http.Options { caller_kinds: access.syncer_kinds, max_body: 16 << 20 }
 
 pub fn add_routes(edit router: http.Router<Text>) {
   router.with(options, group => {

@@ -1,0 +1,37 @@
+#!/usr/bin/env python3
+"""Sends a directory that nearly fills a request, and then changes a product that all of it holds."""
+import json
+import os
+import sys
+
+sys.dont_write_bytecode = True
+from service import server
+
+MAX_BODY = 16 << 20
+STAFF = 140_000
+
+
+def directory(first):
+    people = [f"person.{number}@ict.example.org" for number in range(first, first + STAFF)]
+    groups = {"staff": people}
+    for number, person in enumerate(people, first):
+        groups.setdefault(f"department-{number % 500}", []).append(person)
+    return {"people": people, "groups": groups}
+
+
+assert 0.75 * MAX_BODY < len(json.dumps(directory(0))) < MAX_BODY
+
+with server(int(os.environ["PORT"])) as admin:
+    admin.sync(directory(0))
+    admin.add_product("mail", STAFF)
+    admin.ok("PUT", "/products/mail/groups/staff")
+
+    admin.ok("POST", "/people", {"name": "temp"})
+    assert admin.call("PUT", "/groups/staff/members/temp")[1]["code"] == "not_enough_seats"
+
+    [changes] = admin.sync(directory(1000))["products"]
+    assert len(changes["taken"]) == len(changes["freed"]) == 1000
+    assert admin.ok("GET", "/products/mail")["assigned"] == STAFF
+
+    admin.ok("DELETE", "/groups/staff")
+    assert admin.ok("GET", "/products/mail")["assigned"] == 0
