@@ -1,9 +1,10 @@
 // These tests run the real server beside an empty database, on a simulated network and clock.
 import json
 import keys { FakeKeys }
+import tasks
 import server/access_test { Customer }
 import server/db { Schema }
-import server/scenarios { Reply, TestClient, anonymous, as_user }
+import server/scenarios { Reply, TestClient, anonymous, as_user, becomes_true }
 import server/test_db
 
 with scenarios
@@ -425,4 +426,71 @@ test "a key is refused by every route but the sync's" {
       :untested("/password"),  // It would end the set-up's sessions, so the test above tries it.
     ],
   )
+}
+
+// ## Races and faults
+
+test "when several people are given the last seat at once, one gets it" {
+  with_server(admin => {
+    people = ["ann", "bo", "cy", "di"]
+    add_people(admin, people)
+    add_group(admin, "art", [])
+    add_product(admin, "cad", 1)
+    expect grant(admin, "cad", "art").status() == 204
+
+    statuses = tasks.map_index(4, at => {
+      route = if at % 2 == 0 { "/groups/art/members" } else { "/products/cad/people" }
+      admin.put("{route}/{people[at]}", "").status()
+    })
+
+    expect statuses.sorted() == [204, 409, 409, 409]
+    expect holders(admin, "cad").size == 1
+  })
+}
+
+// Neither request writes a row that the other does, so only the isolation level keeps this right.
+test "someone who joins a group as it's granted a product gets a seat" {
+  with_server(admin => {
+    add_people(admin, ["ann"])
+    add_group(admin, "art", [])
+    add_product(admin, "cad", 1)
+    statuses = simulate(only: [], () => tasks.map_index(2, at => {
+      if at == 0 { join(admin, "art", "ann").status() } else { grant(admin, "cad", "art").status() }
+    }))
+
+    expect statuses == [204, 204] and holders(admin, "cad") == ["ann"]
+  })
+}
+
+test "someone who leaves both of their groups at once loses their seat" {
+  with_server(admin => {
+    add_people(admin, ["ann"])
+    add_product(admin, "cad", 1)
+    groups = ["art", "math"]
+    for group in groups {
+      add_group(admin, group, ["ann"])
+      expect grant(admin, "cad", group).status() == 204
+    }
+
+    statuses = simulate(only: [], () => {
+      tasks.map_index(2, at => admin.delete("/groups/{groups[at]}/members/ann").status())
+    })
+
+    expect statuses == [204, 204] and holders(admin, "cad").is_empty()
+  })
+}
+
+test "a sync is saved whole or not at all, whatever fails" {
+  set_time_limit(5m)
+  with_server(admin => {
+    set_up_school(admin)
+    plan = admin.post("/reconcile", cy_replaces_bo)
+    applied = simulate(() => apply(admin, plan, cy_replaces_bo))
+    expect becomes_true(1m, () => admin.get("/products").end is :status(200))
+
+    people = listed(admin, "/people", "name")
+    expect people == ["ann", "cy"] or (people == ["ann", "bo"] and applied.end is not :status(200))
+    expect listed(admin, "/groups/art/members", "name") == people
+    expect holders(admin, "cad") == people
+  })
 }
