@@ -1,11 +1,12 @@
 // These tests run the real server beside an empty database, on a simulated network and clock.
-import json
+import json { Json }
 import keys { FakeKeys }
 import tasks
 import server/access_test { Customer }
 import server/db { Schema }
 import server/scenarios { Reply, TestClient, anonymous, as_user, becomes_true }
 import server/test_db
+import ./model { Action, Group, Listing, Model, Person, Product }
 
 with scenarios
 
@@ -492,5 +493,146 @@ test "a sync is saved whole or not at all, whatever fails" {
     expect people == ["ann", "cy"] or (people == ["ann", "bo"] and applied.end is not :status(200))
     expect listed(admin, "/groups/art/members", "name") == people
     expect holders(admin, "cad") == people
+  })
+}
+
+// ## Against the model
+
+data SentDirectory is Json { people: List<Text>, groups: Map<Text, List<Text>> }
+
+fn body_of(listing: Listing) -> Text {
+  members_of_groups = listing.groups.map(group => {
+    members = listing.people.filter(person => listing.members.has((group, person)))
+    ("{group}", members.map(person => "{person}"))
+  })
+
+  json.encode(SentDirectory {
+    people: listing.people.map(person => "{person}"),
+    groups: Map.of_pairs(members_of_groups),
+  })
+}
+
+// Returns a line for each seat that a plan takes or frees, with its reasons.
+fn seat_lines(plan: Reply) -> List<Text> {
+  var lines = List<Text>()
+  for product in json.parse(plan.body).at("products").items() {
+    for kind in ["taken", "freed"] {
+      for seat in product.at(kind).items() {
+        lines.push(
+          "{product.at("product").text()} {kind} {seat.at("person").text()} {seat.at("why").json()}"
+        )
+      }
+    }
+  }
+
+  lines.sorted()
+}
+
+fn expected_seat_lines(before: Model, after: Model) -> List<Text> {
+  var lines = List<Text>()
+  for product in Product.all {
+    for person in Person.all {
+      (held, holds) = (before.holders(product).has(person), after.holders(product).has(person))
+      if held == holds { continue }
+      why = if holds {
+        after.groups_covering(product, person).map(group => reason("joined_group", group))
+      } else if after.people.has(person) {
+        before.groups_covering(product, person).map(group => {
+          reason(if after.groups.has(group) { "left_group" } else { "group_removed" }, group)
+        })
+      } else {
+        [Text(`{"reason":"person_removed"}`)]
+      }
+
+      lines.push("{product} {if holds { "taken" } else { "freed" }} {person} [{why.join(",")}]")
+    }
+  }
+
+  lines.sorted()
+}
+
+fn reason(name: Str, group: Group) -> Text {
+  json.object().put("reason", name).put("group", group.name).finish()
+}
+
+fn send(admin: TestClient, action: Action, before: Model) -> Reply {
+  match action {
+    :add_person(person) => add(admin, "/people", person.name)
+    :remove_person(person) => admin.delete("/people/{person}")
+    :add_group(group) => add(admin, "/groups", group.name)
+    :remove_group(group) => admin.delete("/groups/{group}")
+    :join(group, person) => join(admin, group.name, person.name)
+    :leave(group, person) => admin.delete("/groups/{group}/members/{person}")
+    :grant_group(product, group) => grant(admin, product.name, group.name)
+    :revoke_group(product, group) => admin.delete("/products/{product}/groups/{group}")
+    :grant_person(product, person) => admin.put("/products/{product}/people/{person}", "")
+    :revoke_person(product, person) => admin.delete("/products/{product}/people/{person}")
+    :buy(product) => buy(admin, product.name, 1)
+    :retire(product) => retire(admin, product.name, 1)
+    :sync(listing) => {
+      (rows, after) = (stored_rows(), before.after(action))
+      plan = admin.post("/reconcile", body_of(listing))
+      expect stored_rows() == rows
+      expect seat_lines(plan) == expected_seat_lines(before, after)
+      expect plan.int_at("shortages.size")
+        == Product.all.count(product => after.is_short_of(product))
+      apply(admin, plan, body_of(listing))
+    }
+  }
+}
+
+fn expect_same_state(admin: TestClient, expected: Model) {
+  expect listed(admin, "/people", "name") == expected.people.map(person => "{person}").sorted()
+  expect listed(admin, "/groups", "name") == expected.groups.map(group => "{group}").sorted()
+  for group in expected.groups {
+    members = Person.all.filter(person => expected.members.has((group, person)))
+    expect listed(admin, "/groups/{group}/members", "name") == members.map(person => "{person}")
+  }
+
+  for product in Product.all {
+    expect holders(admin, product.name) == expected.holders(product).map(person => "{person}")
+    expect admin.get("/products/{product}").int_at("purchased") == expected.purchased[Int(product)]
+  }
+}
+
+type Actions = List<Action> where it.size <= 16
+
+// With people in granted groups and seats scarce from the start, most actions matter.
+fn busy_start() -> List<Action> {
+  listing = Listing {
+    people: Set.of([Person.ann, :bo]),
+    groups: Set.of([Group.art]),
+    members: Set.of([(Group.art, Person.ann), (:art, :bo)]),
+  }
+
+  [
+    :sync(listing),
+    :add_person(:cy),
+    :add_group(:math),
+    :join(:math, :ann),
+    :buy(:cad),
+    :buy(:cad),
+    :buy(:paint),
+    :buy(:paint),
+    :grant_group(:cad, :art),
+    :grant_group(:cad, :math),
+    :grant_group(:paint, :math),
+  ]
+}
+
+test "the server agrees with the model" (actions: Actions, last: Listing) {
+  set_time_limit(5m)
+  with_server(admin => {
+    for product in Product.all { expect add(admin, "/products", product.name).status() == 201 }
+    var expected = Model {}
+    for action in busy_start() {
+      expect send(admin, action, expected).status() == expected.act(action)
+    }
+
+    for action in actions + [Action.sync(last)] {
+      status = send(admin, action, expected).status()
+      expect status == expected.act(action)
+      expect_same_state(admin, expected)
+    }
   })
 }

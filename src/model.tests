@@ -1,0 +1,115 @@
+// A slow, plain version of the whole service, which calls none of its code. It stores no seats, and
+// works out who holds one each time that it's asked.
+
+pub type Person = ann | bo | cy
+pub type Group = art | math
+pub type Product = cad | paint
+
+// A directory. Members of a group or people that it doesn't list aren't sent.
+pub data Listing { people: Set<Person>, groups: Set<Group>, members: Set<(Group, Person)> }
+
+pub type Action =
+  | add_person(Person)
+  | remove_person(Person)
+  | add_group(Group)
+  | remove_group(Group)
+  | join(Group, Person)
+  | leave(Group, Person)
+  | grant_group(Product, Group)
+  | revoke_group(Product, Group)
+  | grant_person(Product, Person)
+  | revoke_person(Product, Person)
+  | buy(Product)
+  | retire(Product)
+  | sync(Listing)
+
+pub data Model {
+  people: Set<Person> = Set(),
+  groups: Set<Group> = Set(),
+  synced_people: Set<Person> = Set(),
+  synced_groups: Set<Group> = Set(),
+  members: Set<(Group, Person)> = Set(),
+  group_grants: Set<(Product, Group)> = Set(),
+  person_grants: Set<(Product, Person)> = Set(),
+  purchased: [Int; 2] = [0, 0],
+}
+
+pub fn Model.groups_covering(self, product: Product, person: Person) -> List<Group> {
+  Group.all.filter(group => @group_grants.has((product, group)) and @members.has((group, person)))
+}
+
+pub fn Model.holders(self, product: Product) -> List<Person> {
+  Person.all.filter(person => {
+    @person_grants.has((product, person)) or not @groups_covering(product, person).is_empty()
+  })
+}
+
+// Returns the status that the action should get, and takes the action if that's a success.
+pub fn Model.act(edit self, action: Action) -> Int {
+  status = match action {
+    :add_person(person) => if @people.has(person) { 409 } else { 201 }
+    :add_group(group) => if @groups.has(group) { 409 } else { 201 }
+    :remove_person(person) | :grant_person(_, person) | :revoke_person(_, person) =>
+      found(@people.has(person))
+    :remove_group(group) | :grant_group(_, group) | :revoke_group(_, group) =>
+      found(@groups.has(group))
+    :join(group, person) | :leave(group, person) =>
+      found(@groups.has(group) and @people.has(person))
+    :buy(_) | :retire(_) => 204
+    :sync(_) => 200
+  }
+
+  if status >= 400 { return status }
+
+  next = @after(action)
+  if Product.all.any(product => next.is_short_of(product)) { return 409 }
+  self = next
+  status
+}
+
+fn found(exists: Bool) -> Int {
+  if exists { 204 } else { 404 }
+}
+
+pub fn Model.is_short_of(self, product: Product) -> Bool {
+  @holders(product).size > @purchased[Int(product)]
+}
+
+pub fn Model.after(self, action: Action) -> Model {
+  var next = copy self
+  match action {
+    :add_person(person) => next.people.add(person)
+    :remove_person(person) => next.people.swap_remove(person)
+    :add_group(group) => next.groups.add(group)
+    :remove_group(group) => next.groups.swap_remove(group)
+    :join(group, person) => next.members.add((group, person))
+    :leave(group, person) => next.members.swap_remove((group, person))
+    :grant_group(product, group) => next.group_grants.add((product, group))
+    :revoke_group(product, group) => next.group_grants.swap_remove((product, group))
+    :grant_person(product, person) => next.person_grants.add((product, person))
+    :revoke_person(product, person) => next.person_grants.swap_remove((product, person))
+    :buy(product) => next.purchased[Int(product)] += 1
+    :retire(product) => next.purchased[Int(product)] -= 1
+    :sync(listing) => {
+      next.people = @people.difference(@synced_people).union(listing.people)
+      next.groups = @groups.difference(@synced_groups).union(listing.groups)
+      next.synced_people = listing.people
+      next.synced_groups = listing.groups
+      next.members.retain(((group, _)) => not listing.groups.has(group))
+      for (group, person) in listing.members {
+        if listing.groups.has(group) and listing.people.has(person) {
+          next.members.add((group, person))
+        }
+      }
+    }
+  }
+
+  // Whoever is gone takes their memberships and grants with them.
+  (people, groups) = (copy next.people, copy next.groups)
+  next.synced_people.retain_all(people)
+  next.synced_groups.retain_all(groups)
+  next.members.retain(((group, person)) => groups.has(group) and people.has(person))
+  next.group_grants.retain(((_, group)) => groups.has(group))
+  next.person_grants.retain(((_, person)) => people.has(person))
+  next
+}
