@@ -53,9 +53,12 @@ pub fn License.shortage(self) -> Shortage? {
   Shortage { needed: @seats.size, purchased: Int(@purchased()) }
 }
 
+spec fn is_member(person: Text, group: Text, rosters: Rosters) -> Bool {
+  rosters.get(group) is some(members) and members.has(person)
+}
+
 spec fn License.covers(self, person: Text, rosters: Rosters) -> Bool {
-  @person_grants.has(person)
-    or any group, _ in @group_grants { rosters.get(group) is some(members) and members.has(person) }
+  @person_grants.has(person) or any group, _ in @group_grants { is_member(person, group, rosters) }
 }
 
 fn License.seats_needed(self, rosters: Rosters) -> Map<Text, Seat> {
@@ -63,17 +66,55 @@ fn License.seats_needed(self, rosters: Rosters) -> Map<Text, Seat> {
 
   var seats = Map<Text, Seat>()
   for person, _ in @person_grants { seats[person] = Seat {} }
-  for group, _ in @group_grants {
-    members = rosters.get(group) else panic("every granted group's roster is loaded")
-    for person in members { seats[person] = Seat {} }
+  groups = @group_grants.keys()
+  for at, group in groups {
+    invariant every person: Text {
+      seats.has(person)
+        == (@person_grants.has(person)
+          or any done in 0..at { is_member(person, groups[done], rosters) })
+    }
+
+    add_seats(edit seats, rosters.get(group) else panic("every granted group's roster is loaded"))
   }
 
   seats
 }
 
+fn add_seats(edit seats: Map<Text, Seat>, people: Set<Text>) {
+  claim every person: Text {
+    seats.has(person) == ((old seats).has(person) or people.has(person))
+  }
+
+  for person in people { seats[person] = Seat {} }
+}
+
+spec fn Change.seats_added(self) -> Int {
+  match self {
+    :buy(quantity) => quantity
+    :retire(quantity) => -quantity
+    :grant_to_person(_) | :grant_to_group(_) | :revoke(_) | :follow_rosters => 0
+  }
+}
+
 // Returns the license as `change` would leave it, even if that's over its limit.
 pub fn License.after(self, change: Change, rosters: Rosters) -> License {
   claim every person: Text { result.seats.has(person) == result.covers(person, rosters) }
+
+  // The change does what it says to the purchases and the grants, and nothing else.
+  claim result.purchased() == @purchased() + change.seats_added()
+  claim every person: Text {
+    result.person_grants.has(person)
+      == (change == :grant_to_person(person)
+        or (@person_grants.has(person)
+          and not (change is :revoke(grantees) and grantees.people.has(person))))
+  }
+
+  claim every group: Text {
+    result.group_grants.has(group)
+      == (change == :grant_to_group(group)
+        or (@group_grants.has(group)
+          and not (change is :revoke(grantees) and grantees.groups.has(group))))
+  }
 
   var next = copy self
   match change {
@@ -94,8 +135,30 @@ pub fn License.after(self, change: Change, rosters: Rosters) -> License {
 
 // Makes all of the change, or fails with a Shortage and makes none of it.
 pub fn License.apply(edit self, change: Change, rosters: Rosters) -> SeatChanges {
-  claim if succeeds { @is_within_limit() }
+  claim if succeeds { @seats.size <= @purchased() }
   claim if fails { identical(self, old self) }
+
+  // It does just what `after` showed a dry reconcile, and refuses nothing that fits.
+  spec wanted = (old self).after(change, rosters)
+  claim succeeds == (wanted.seats.size <= wanted.purchased())
+  claim if succeeds { identical(self, wanted) }
+
+  // The result names everyone whose seat was taken or freed, and nobody else.
+  claim every person: Text {
+    if succeeds {
+      result.taken.has(person) == (@seats.has(person) and not (old @seats).has(person))
+        and result.freed.has(person) == ((old @seats).has(person) and not @seats.has(person))
+    }
+  }
+
+  // Nobody loses a seat while one of their groups or their own grant still has the product.
+  claim every person: Text {
+    if succeeds and result.freed.has(person) {
+      not @person_grants.has(person) and every group, members in rosters {
+        not (members.has(person) and @group_grants.has(group))
+      }
+    }
+  }
 
   next = @after(change, rosters)
   if next.shortage() is some(shortage) { fail shortage }
