@@ -323,6 +323,21 @@ test "a group that leaves the directory frees the seats that only it covered" {
   })
 }
 
+test "a sync leaves what was added by hand, apart from a leaver's place in it" {
+  with_server(admin => {
+    set_up_school(admin)
+    add_people(admin, ["temp"])
+    add_group(admin, "launch", ["bo", "temp"])
+    add_product(admin, "paint", 2)
+    expect grant(admin, "paint", "launch").status() == 204
+
+    _ = run_sync(admin, cy_replaces_bo)
+    expect listed(admin, "/groups/launch/members", "name") == ["temp"]
+    expect holders(admin, "paint") == ["temp"]
+    expect listed(admin, "/people", "source") == ["sync", "sync", "manual"]
+  })
+}
+
 test "a sync that's short of seats is refused whole, and goes through once they're bought" {
   with_server(admin => {
     set_up_school(admin)
