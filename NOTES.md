@@ -13,3 +13,15 @@
 5. A dry reconcile changes nothing.
 6. Applying a sync makes exactly the changes that its dry reconcile listed, or none.
 7. Only the administrator changes seats, grants and groups by hand. A sync key can only reconcile and sync.
+
+## Other rules
+- A name of a person, a group or a product is up to 254 of `a-z`, `0-9` and `._-+@'`, and starts with a letter or a digit. Capitals are refused, so that one person can't have two spellings. A name is also the id, so renaming someone in the directory removes them and adds a new person.
+- Groups hold people, and not other groups.
+- One purchase or retirement is of 1 to 1,000,000 seats. Only free seats can be retired. Products aren't deleted.
+- A change is judged by where it ends, so a sync can give a leaver's seat to a newcomer.
+- Removing a person or a group revokes its grants. One that's added later under the same name starts with none.
+- Granting, revoking, joining or leaving a second time succeeds and changes nothing.
+- A sync replaces the members of each group that it lists, including any who were added by hand. Each member has to be among its `people`, or it gets 400. Repeats in a list are ignored.
+- A plan doesn't expire. It can be applied whenever the directory would make the same changes, as after buying the seats that it was short of.
+- Making a sync key takes the administrator's password. The key works until it's revoked, even after a new password.
+- Nobody can sign up. If the administrator's password is lost, start the server with a new ADMIN_NAME and ADMIN_PASSWORD. That adds another administrator, and doesn't remove the first.
