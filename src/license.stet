@@ -44,7 +44,12 @@ pub data Shortage { needed: Int, purchased: Int }
 // The people who gained a seat, and those who lost one, in the order of their names.
 pub data SeatChanges { taken: List<Text>, freed: List<Text> }
 
-pub fn License.purchased(self) -> i128 { maps.sum(@purchases, purchase => purchase.seats) }
+pub fn License.purchased(self) -> i128 {
+  // With the claim on `after`, this fixes the total that the limit is measured against.
+  claim if @purchases.is_empty() { result == 0 }
+
+  maps.sum(@purchases, purchase => purchase.seats)
+}
 
 pub fn License.is_within_limit(self) -> Bool { @seats.size <= @purchased() }
 
