@@ -189,6 +189,25 @@ test "a person in three groups holds one seat, until the last path to them is go
   })
 }
 
+test "a product's list of seats shows only its own grants, and only to their holder" {
+  with_server(admin => {
+    add_people(admin, ["ann", "bo"])
+    add_group(admin, "art", ["ann", "bo"])
+    add_group(admin, "math", ["ann"])
+    for product in ["cad", "paint"] { add_product(admin, product, 2) }
+    expect grant(admin, "cad", "art").status() == 204
+    expect grant(admin, "paint", "math").status() == 204
+    expect admin.put("/products/paint/people/bo", "").status() == 204
+
+    cad = admin.get("/products/cad/seats")
+    expect cad.json_at("items.0") == `{"person":"ann","is_direct":false,"groups":["art"]}`
+    expect cad.json_at("items.1") == `{"person":"bo","is_direct":false,"groups":["art"]}`
+    paint = admin.get("/products/paint/seats")
+    expect paint.json_at("items.0") == `{"person":"ann","is_direct":false,"groups":["math"]}`
+    expect paint.json_at("items.1") == `{"person":"bo","is_direct":true,"groups":[]}`
+  })
+}
+
 test "joining a group is refused whole if one of its products is full" {
   with_server(admin => {
     add_people(admin, ["ann", "bo"])
@@ -597,16 +616,19 @@ fn send(admin: TestClient, action: Action, before: Model) -> Reply {
 }
 
 fn expect_same_state(admin: TestClient, expected: Model) {
-  expect listed(admin, "/people", "name") == expected.people.map(person => "{person}").sorted()
-  expect listed(admin, "/groups", "name") == expected.groups.map(group => "{group}").sorted()
+  expect admin.get("/people").json_at("items") == json.encode(expected.listed_people())
+  expect admin.get("/groups").json_at("items") == json.encode(expected.listed_groups())
   for group in expected.groups {
-    members = Person.all.filter(person => expected.members.has((group, person)))
-    expect listed(admin, "/groups/{group}/members", "name") == members.map(person => "{person}")
+    expect admin.get("/groups/{group}/members").json_at("items")
+      == json.encode(expected.listed_members(group))
   }
 
+  expect admin.get("/products").json_at("items") == json.encode(expected.listed_products())
   for product in Product.all {
-    expect holders(admin, product.name) == expected.holders(product).map(person => "{person}")
-    expect admin.get("/products/{product}").int_at("purchased") == expected.purchased[Int(product)]
+    expect admin.get("/products/{product}/seats").json_at("items")
+      == json.encode(expected.listed_seats(product))
+    expect admin.get("/products/{product}").body
+      == json.encode(expected.listed_products()[Int(product)])
   }
 }
 

@@ -1,6 +1,8 @@
 // A slow, plain version of the whole service, which calls none of its code. It stores no seats, and
 // works out who holds one each time that it's asked.
+import json { Json }
 
+// Each is in the order of its names, as the server's lists are.
 pub type Person = ann | bo | cy
 pub type Group = art | math
 pub type Product = cad | paint
@@ -112,4 +114,45 @@ pub fn Model.after(self, action: Action) -> Model {
   next.group_grants.retain(((_, group)) => groups.has(group))
   next.person_grants.retain(((_, person)) => people.has(person))
   next
+}
+
+// ## What the lists should show
+
+pub type Source = manual | sync
+pub data ListedPerson is Json { name: Person, source: Source }
+pub data ListedGroup is Json { name: Group, source: Source }
+pub data ListedProduct is Json { name: Product, purchased: Int, assigned: Int, groups: List<Group> }
+pub data ListedSeat is Json { person: Person, is_direct: Bool, groups: List<Group> }
+
+pub fn Model.listed_people(self) -> List<ListedPerson> {
+  Person.all.filter(name => @people.has(name)).map(name => {
+    ListedPerson { name, source: if @synced_people.has(name) { :sync } else { :manual } }
+  })
+}
+
+pub fn Model.listed_groups(self) -> List<ListedGroup> {
+  Group.all.filter(name => @groups.has(name)).map(name => {
+    ListedGroup { name, source: if @synced_groups.has(name) { :sync } else { :manual } }
+  })
+}
+
+pub fn Model.listed_members(self, group: Group) -> List<ListedPerson> {
+  @listed_people().filter(person => @members.has((group, person.name)))
+}
+
+pub fn Model.listed_products(self) -> List<ListedProduct> {
+  Product.all.map(name => ListedProduct {
+    name,
+    purchased: @purchased[Int(name)],
+    assigned: @holders(name).size,
+    groups: Group.all.filter(group => @group_grants.has((name, group))),
+  })
+}
+
+pub fn Model.listed_seats(self, product: Product) -> List<ListedSeat> {
+  @holders(product).map(person => ListedSeat {
+    person,
+    is_direct: @person_grants.has((product, person)),
+    groups: @groups_covering(product, person),
+  })
 }
