@@ -546,47 +546,17 @@ fn body_of(listing: Listing) -> Text {
   })
 }
 
-// Returns a line for each seat that a plan takes or frees, with its reasons.
-fn seat_lines(plan: Reply) -> List<Text> {
-  var lines = List<Text>()
-  for product in json.parse(plan.body).at("products").items() {
-    for kind in ["taken", "freed"] {
-      for seat in product.at(kind).items() {
-        lines.push(
-          "{product.at("product").text()} {kind} {seat.at("person").text()} {seat.at("why").json()}"
-        )
-      }
-    }
-  }
+// Makes a dry reconcile, and expects all of its plan to be the model's.
+fn reconcile_like(admin: TestClient, expected: Model, listing: Listing) -> Reply {
+  rows = stored_rows()
+  plan = admin.post("/reconcile", body_of(listing))
+  expect stored_rows() == rows
 
-  lines.sorted()
-}
-
-fn expected_seat_lines(before: Model, after: Model) -> List<Text> {
-  var lines = List<Text>()
-  for product in Product.all {
-    for person in Person.all {
-      (held, holds) = (before.holders(product).has(person), after.holders(product).has(person))
-      if held == holds { continue }
-      why = if holds {
-        after.groups_covering(product, person).map(group => reason("joined_group", group))
-      } else if after.people.has(person) {
-        before.groups_covering(product, person).map(group => {
-          reason(if after.groups.has(group) { "left_group" } else { "group_removed" }, group)
-        })
-      } else {
-        [Text(`{"reason":"person_removed"}`)]
-      }
-
-      lines.push("{product} {if holds { "taken" } else { "freed" }} {person} [{why.join(",")}]")
-    }
-  }
-
-  lines.sorted()
-}
-
-fn reason(name: Str, group: Group) -> Text {
-  json.object().put("reason", name).put("group", group.name).finish()
+  changes = expected.changes_for(listing)
+  expect plan.json_at("directory") == json.encode(changes.directory)
+  expect plan.json_at("products") == json.encode(changes.products)
+  expect plan.json_at("shortages") == json.encode(expected.shortages_for(listing))
+  plan
 }
 
 fn send(admin: TestClient, action: Action, before: Model) -> Reply {
@@ -603,15 +573,7 @@ fn send(admin: TestClient, action: Action, before: Model) -> Reply {
     :revoke_person(product, person) => admin.delete("/products/{product}/people/{person}")
     :buy(product) => buy(admin, product.name, 1)
     :retire(product) => retire(admin, product.name, 1)
-    :sync(listing) => {
-      (rows, after) = (stored_rows(), before.after(action))
-      plan = admin.post("/reconcile", body_of(listing))
-      expect stored_rows() == rows
-      expect seat_lines(plan) == expected_seat_lines(before, after)
-      expect plan.int_at("shortages.size")
-        == Product.all.count(product => after.is_short_of(product))
-      apply(admin, plan, body_of(listing))
-    }
+    :sync(listing) => apply(admin, reconcile_like(admin, before, listing), body_of(listing))
   }
 }
 

@@ -156,3 +156,103 @@ pub fn Model.listed_seats(self, product: Product) -> List<ListedSeat> {
     groups: @groups_covering(product, person),
   })
 }
+
+// ## What a dry reconcile should list
+
+pub data NameChanges { added: List<Text>, adopted: List<Text>, removed: List<Text> }
+pub data RosterChanges { group: Group, joined: List<Person>, left: List<Person> }
+
+pub data DirectoryChanges is Json {
+  people: NameChanges,
+  groups: NameChanges,
+  members: List<RosterChanges>,
+}
+
+pub data Reason { reason: Text, group: Group? }
+pub data MovedSeat { person: Person, why: List<Reason> }
+
+pub data ProductChanges is Json {
+  product: Product,
+  taken: List<MovedSeat>,
+  freed: List<MovedSeat>,
+  revoked_from_people: List<Person>,
+  revoked_from_groups: List<Group>,
+}
+
+pub data Changes { directory: DirectoryChanges, products: List<ProductChanges> }
+pub data Shortage is Json { product: Product, needed: Int, purchased: Int }
+
+pub fn Model.changes_for(self, listing: Listing) -> Changes {
+  next = @after(:sync(listing))
+  directory = DirectoryChanges {
+    people: name_changes(Person.all, @people, @synced_people, listing.people, name => name.name),
+    groups: name_changes(Group.all, @groups, @synced_groups, listing.groups, name => name.name),
+    members: Group.all.filter_map(group => @roster_changes(next, group)),
+  }
+
+  Changes {
+    directory,
+    products: Product.all.filter_map(product => @product_changes(next, product)),
+  }
+}
+
+fn name_changes<T: Key + Copy>(
+  all: [T],
+  stored: Set<T>,
+  synced: Set<T>,
+  listed: Set<T>,
+  name_of: fn(T) -> Text,
+) -> NameChanges {
+  NameChanges {
+    added: all.filter(it => listed.has(it) and not stored.has(it)).map(name_of),
+    adopted: all
+      .filter(it => listed.has(it) and stored.has(it) and not synced.has(it))
+      .map(name_of),
+    removed: all.filter(it => synced.has(it) and not listed.has(it)).map(name_of),
+  }
+}
+
+fn Model.roster_changes(self, next: Model, group: Group) -> RosterChanges? {
+  (gained, lost) = (next.members.difference(@members), @members.difference(next.members))
+  joined = Person.all.filter(person => gained.has((group, person)))
+  left = Person.all.filter(person => lost.has((group, person)))
+  if joined.is_empty() and left.is_empty() { return none }
+  RosterChanges { group, joined, left }
+}
+
+fn Model.product_changes(self, next: Model, product: Product) -> ProductChanges? {
+  (held, holds) = (@holders(product), next.holders(product))
+  taken = holds.filter(person => not held.has(person)).map(person => {
+    groups = next.groups_covering(product, person)
+    MovedSeat { person, why: groups.map(group => Reason { reason: "joined_group", group }) }
+  })
+
+  freed = held
+    .filter(person => not holds.has(person))
+    .map(person => { MovedSeat { person, why: @why_freed(next, product, person) } })
+
+  people = Person.all.filter(person => {
+    @person_grants.has((product, person)) and not next.person_grants.has((product, person))
+  })
+
+  groups = Group.all.filter(group => {
+    @group_grants.has((product, group)) and not next.group_grants.has((product, group))
+  })
+
+  if held == holds and people.is_empty() and groups.is_empty() { return none }
+  ProductChanges { product, taken, freed, revoked_from_people: people, revoked_from_groups: groups }
+}
+
+fn Model.why_freed(self, next: Model, product: Product, person: Person) -> List<Reason> {
+  if not next.people.has(person) { return [Reason { reason: "person_removed", group: none }] }
+  @groups_covering(product, person).map(group => {
+    Reason { reason: if next.groups.has(group) { "left_group" } else { "group_removed" }, group }
+  })
+}
+
+pub fn Model.shortages_for(self, listing: Listing) -> List<Shortage> {
+  next = @after(:sync(listing))
+  Product.all.filter(product => next.is_short_of(product)).map(product => {
+    Shortage { product, needed: next.holders(product).size, purchased: @purchased[Int(product)] }
+  })
+}
