@@ -6,7 +6,7 @@ import server/access_test { Customer }
 import server/db { Schema }
 import server/scenarios { Reply, TestClient, anonymous, as_user, becomes_true }
 import server/test_db
-import ./model { Action, Group, Listing, Model, Person, Product }
+import ./model { Action, Group, Listing, Model, Outcome, Person, Product }
 
 with scenarios
 
@@ -387,6 +387,40 @@ test "a sync is refused if it would do anything that its plan didn't list" {
   })
 }
 
+test "a sync is refused if it moves its plan's seats but changes anything else" {
+  with_server(admin => {
+    set_up_school(admin)
+    _ = run_sync(
+      admin,
+      `{"people":["ann","bo","di"],"groups":{"art":["ann","bo"],"it":["di"],"pe":[]}}`,
+    )
+    add_people(admin, ["temp"])
+    add_group(admin, "launch", [])
+    reviewed = `{"people":["ann","bo","di","ed"],"groups":{"art":["ann"],"it":["di"],"pe":[]}}`
+    plan = admin.post("/reconcile", reviewed)
+    before = stored_rows()
+
+    // These add, adopt and leave out a person, then a group, and then add and remove a member.
+    for (part, changed) in [
+      (`"ed"`, `"ed","cy"`),
+      (`"ed"`, `"ed","temp"`),
+      (`,"ed"`, ""),
+      (`"pe":[]`, `"pe":[],"math":[]`),
+      (`"pe":[]`, `"pe":[],"launch":[]`),
+      (`,"pe":[]`, ""),
+      (`"pe":[]`, `"pe":["ann"]`),
+      (`"it":["di"]`, `"it":[]`),
+    ] {
+      sent = reviewed.replace(part, changed)
+      expect admin.post("/reconcile", sent).json_at("products") == plan.json_at("products")
+      expect apply(admin, plan, sent).text_at("code") == "stale_plan"
+    }
+
+    expect stored_rows() == before
+    expect apply(admin, plan, reviewed).status() == 200
+  })
+}
+
 // ## Signing in
 
 fn change_password(admin: TestClient, new: Str) -> Reply {
@@ -619,19 +653,71 @@ fn busy_start() -> List<Action> {
   ]
 }
 
-test "the server agrees with the model" (actions: Actions, last: Listing) {
-  set_time_limit(5m)
+// Gives the scene a server and a model that have both taken `busy_start`'s actions.
+fn with_busy_server(scene: fn(TestClient, edit Model)) {
   with_server(admin => {
     for product in Product.all { expect add(admin, "/products", product.name).status() == 201 }
     var expected = Model {}
-    for action in busy_start() {
-      expect send(admin, action, expected).status() == expected.act(action)
-    }
+    for action in busy_start() { act_on_both(admin, edit expected, action) }
+    scene(admin, edit expected)
+  })
+}
 
+fn act_on_both(admin: TestClient, edit expected: Model, action: Action) {
+  status = send(admin, action, expected).status()
+  expect status == expected.act(action)
+}
+
+test "the server agrees with the model" (actions: Actions, last: Listing) {
+  set_time_limit(5m)
+  with_busy_server((admin, edit expected) => {
     for action in actions + [Action.sync(last)] {
-      status = send(admin, action, expected).status()
-      expect status == expected.act(action)
+      act_on_both(admin, edit expected, action)
       expect_same_state(admin, expected)
     }
   })
+}
+
+// ## A plan that's applied after other changes
+
+fn outcome_of(applied: Reply) -> Outcome? {
+  if applied.status() == 200 { return :applied }
+  expect applied.status() == 409
+  Outcome.from_name(applied.text_at("code"))
+}
+
+fn expect_late_sync_like_model(listing: Listing, meanwhile: [Action]) {
+  with_busy_server((admin, edit expected) => {
+    (plan, reviewed) = (reconcile_like(admin, expected, listing), expected.changes_for(listing))
+    for action in meanwhile { act_on_both(admin, edit expected, action) }
+
+    outcome = outcome_of(apply(admin, plan, body_of(listing)))
+    expect outcome == expected.apply_reviewed(reviewed, listing)
+    expect_same_state(admin, expected)
+  })
+}
+
+// After `busy_start`, this removes bo and art, adopts cy and math, and moves cy into math.
+fn reorganized() -> Listing {
+  Listing {
+    people: Set.of([Person.ann, :cy]),
+    groups: Set.of([Group.math]),
+    members: Set.of([(Group.math, Person.ann), (:math, :cy)]),
+  }
+}
+
+test "after any one change by hand, a plan is applied only if it's still exact" {
+  set_time_limit(5m)
+  actions = model.changes_by_hand()
+  expect_late_sync_like_model(reorganized(), [actions[each(0..actions.size)]])
+}
+
+type FewActions = List<Action> where it.size <= 4
+
+test "after several changes, a plan is applied only if it's still exact" (
+  listing: Listing,
+  meanwhile: FewActions,
+) {
+  set_time_limit(5m)
+  expect_late_sync_like_model(listing, meanwhile)
 }

@@ -25,6 +25,29 @@ pub type Action =
   | retire(Product)
   | sync(Listing)
 
+// Every action but a sync.
+pub fn changes_by_hand() -> List<Action> {
+  var actions = List<Action>()
+  for person in Person.all { actions += [:add_person(person), :remove_person(person)] }
+  for group in Group.all {
+    actions += [:add_group(group), :remove_group(group)]
+    for person in Person.all { actions += [:join(group, person), :leave(group, person)] }
+  }
+
+  for product in Product.all {
+    actions += [:buy(product), :retire(product)]
+    for group in Group.all {
+      actions += [:grant_group(product, group), :revoke_group(product, group)]
+    }
+
+    for person in Person.all {
+      actions += [:grant_person(product, person), :revoke_person(product, person)]
+    }
+  }
+
+  actions
+}
+
 pub data Model {
   people: Set<Person> = Set(),
   groups: Set<Group> = Set(),
@@ -255,4 +278,14 @@ pub fn Model.shortages_for(self, listing: Listing) -> List<Shortage> {
   Product.all.filter(product => next.is_short_of(product)).map(product => {
     Shortage { product, needed: next.holders(product).size, purchased: @purchased[Int(product)] }
   })
+}
+
+// ## Applying a plan
+
+pub type Outcome = applied | stale_plan | not_enough_seats
+
+// Syncs, if that would still make just the changes that were reviewed.
+pub fn Model.apply_reviewed(edit self, reviewed: Changes, listing: Listing) -> Outcome {
+  if @changes_for(listing) != reviewed { return :stale_plan }
+  if @act(:sync(listing)) == 200 { :applied } else { :not_enough_seats }
 }
