@@ -721,3 +721,39 @@ test "after several changes, a plan is applied only if it's still exact" (
   set_time_limit(5m)
   expect_late_sync_like_model(listing, meanwhile)
 }
+
+// Expects the replies and the state to be those of one request coming wholly before the other.
+// Choose an action whose replies tell the two orders apart.
+fn race_sync_against(action: Action) {
+  with_busy_server((admin, edit before) => {
+    listing = reorganized()
+    (plan, reviewed) = (reconcile_like(admin, before, listing), before.changes_for(listing))
+    replies = simulate(only: [], () => tasks.map_index(2, at => {
+      if at == 0 { apply(admin, plan, body_of(listing)) } else { send(admin, action, before) }
+    }))
+
+    (outcome, status) = (outcome_of(replies[0]), replies[1].status())
+    var sync_first = copy before, hand_first = copy before
+    fits_sync_first =
+      outcome == sync_first.apply_reviewed(reviewed, listing) and status == sync_first.act(action)
+    fits_hand_first =
+      status == hand_first.act(action) and outcome == hand_first.apply_reviewed(reviewed, listing)
+    expect fits_sync_first or fits_hand_first
+    expect_same_state(admin, if fits_sync_first { sync_first } else { hand_first })
+  })
+}
+
+test "a sync races a change to the members of its groups" {
+  set_time_limit(5m)
+  race_sync_against(each(Action.join(:math, :bo), Action.leave(:math, :ann)))
+}
+
+test "a sync races a grant to a group or a person that it changes" {
+  set_time_limit(5m)
+  race_sync_against(each(Action.grant_group(:paint, :art), Action.grant_person(:cad, :bo)))
+}
+
+test "a sync races the retirement of a seat that it needs" {
+  set_time_limit(5m)
+  race_sync_against(:retire(:paint))
+}
