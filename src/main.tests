@@ -15,12 +15,31 @@ const password: Str = "a password for tests"
 // The test database accepts any client, so its password is empty.
 with Keys, KeyChecks = FakeKeys.with_keys([("DATABASE_URL", "".bytes)])
 
-// Gives the scene a client who is signed in as the administrator.
+// Gives the scene a client who is signed in as the administrator. Every scene has to leave the
+// saved seats in order, including the access test's, which calls any route that's added later.
 fn with_server(scene: fn(TestClient)) {
   settings = ["ADMIN_NAME=root", "ADMIN_PASSWORD={password}"]
   test_db.run(main, database.Migrations.steps, settings: settings.map(line => line[..]), () => {
     scene(as_user("admin").with_login(log_in(password)))
+    expect broken_rules() == []
   })
+}
+
+// Works out rules 1, 3 and 4 from the saved rows alone, and returns a row for each that's broken.
+fn broken_rules() -> List<List<Text?>> {
+  test_db.rows("""
+    with covered as (
+      select product, person from person_grant
+      union select product, person from group_grant join membership using (group_name)
+    )
+    select 'no seat', * from (table covered except select product, person from seat) missing
+    union all
+    select 'extra seat', * from (select product, person from seat except all table covered) extra
+    union all
+    select 'over the limit', name, null from product
+    where (select count(*) from seat where product = name)
+      > (select coalesce(sum(seats), 0) from purchase where product = name)
+    """)
 }
 
 fn log_in(typed: Str) -> Reply {
