@@ -22,6 +22,14 @@ pub data UnlistedMember { group: Text, person: Text }
 pub data NameChanges is Json { added: List<Text>, adopted: List<Text>, removed: List<Text> }
 pub data RosterChanges is Json { group: Text, joined: List<Text>, left: List<Text> }
 
+pub fn RosterChanges.joining(group: Text, person: Text) -> RosterChanges {
+  RosterChanges { group, joined: [person], left: [] }
+}
+
+pub fn RosterChanges.leaving(group: Text, person: Text) -> RosterChanges {
+  RosterChanges { group, joined: [], left: [person] }
+}
+
 // Each list is in order, so the same changes are always written in the same way.
 pub data DirectoryChanges is Json {
   people: NameChanges,

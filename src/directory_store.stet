@@ -1,5 +1,5 @@
-// The only module that writes people, groups and memberships. Whoever changes a membership has to
-// update the licenses of that group in the same transaction.
+// The only module that writes people, groups and memberships. To add or remove a member, call
+// `license_store.change_coverage`, which also moves their seats.
 import error
 import json { Json }
 import sql { Row }
@@ -105,6 +105,10 @@ pub fn members_of(group: Str) -> sql.Rows<Person> {
     """
 }
 
+pub fn groups_of(edit tx: Tx, person: Str) -> List<Text> {
+  tx.all<Text>("select group_name from {Memberships.rows()} where person = {person} order by 1")
+}
+
 data Roster is Row { name: Text, members: Set<Text> }
 
 pub fn rosters(edit tx: Tx, group_names: [Text]) -> Rosters {
@@ -120,18 +124,16 @@ pub fn rosters(edit tx: Tx, group_names: [Text]) -> Rosters {
 }
 
 pub fn add_members(edit tx: Tx, group: Text, members: [Text]) {
+  if members.is_empty() { return }
   rows = members.map(person => Membership { group_name: group, person })
   _ = tx.insert_all(Memberships.rows(), rows, on_conflict: "do nothing")
 }
 
 pub fn remove_members(edit tx: Tx, group: Str, members: [Text]) {
+  if members.is_empty() { return }
   tx.execute(
     "delete from {Memberships.rows()} where group_name = {group} and person = any({members})"
   )
-}
-
-pub fn remove_from_all_groups(edit tx: Tx, person: Str) {
-  tx.execute("delete from {Memberships.rows()} where person = {person}")
 }
 
 // ## The whole directory

@@ -5,8 +5,9 @@ import server/http
 import server/owned
 import server/verbs { Verbs }
 import ./access { Admin }
+import ./directory { RosterChanges }
 import ./directory_store { Group, Person }
-import ./license { Change, Grantees }
+import ./license { Grantees }
 import ./license_store
 import ./names { Name }
 
@@ -32,7 +33,7 @@ fn add_group(_: Admin, edit tx: Tx, new: NewGroup) -> http.Response {
 
 fn remove_group(_: Admin, edit tx: Tx, group: Name) {
   directory_store.check_group(edit tx, group)
-  update_licenses_of(edit tx, group, :revoke(Grantees.of_group(group)))
+  _ = license_store.change_coverage(edit tx, [], Grantees.of_group(group))
   directory_store.remove_groups(edit tx, [copy group])
 }
 
@@ -44,18 +45,11 @@ fn list_members(_: Admin, edit tx: Tx, group: Name, paging: owned.Wanted<1000>) 
 fn add_member(_: Admin, edit tx: Tx, group: Name, person: Name) {
   directory_store.check_group(edit tx, group)
   directory_store.check_person(edit tx, person)
-  directory_store.add_members(edit tx, group, [copy person])
-  update_licenses_of(edit tx, group, :follow_rosters)
+  _ = license_store.change_coverage(edit tx, [RosterChanges.joining(group, person)])
 }
 
 fn remove_member(_: Admin, edit tx: Tx, group: Name, person: Name) {
   directory_store.check_group(edit tx, group)
   directory_store.check_person(edit tx, person)
-  directory_store.remove_members(edit tx, group, [copy person])
-  update_licenses_of(edit tx, group, :follow_rosters)
-}
-
-fn update_licenses_of(edit tx: Tx, group: Name, change: Change) {
-  products = license_store.products_granted_to(edit tx, group)
-  _ = license_store.update(edit tx, products, change)
+  _ = license_store.change_coverage(edit tx, [RosterChanges.leaving(group, person)])
 }

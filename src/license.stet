@@ -30,19 +30,20 @@ pub data Grantees { people: Set<Text> = Set(), groups: Set<Text> = Set() }
 pub fn Grantees.of_person(person: Text) -> Grantees { Grantees { people: Set.of([person]) } }
 pub fn Grantees.of_group(group: Text) -> Grantees { Grantees { groups: Set.of([group]) } }
 
-// `follow_rosters` is for when only the groups' members have changed.
+// Every change also brings the seats in line with the groups' members, even if it revokes nothing.
 pub type Change =
   | buy(Quantity)
   | retire(Quantity)
   | grant_to_person(Text)
   | grant_to_group(Text)
   | revoke(Grantees)
-  | follow_rosters
 
 pub data Shortage { needed: Int, purchased: Int }
 
 // The people who gained a seat, and those who lost one, in the order of their names.
 pub data SeatChanges { taken: List<Text>, freed: List<Text> }
+
+pub fn SeatChanges.is_empty(self) -> Bool { @taken.is_empty() and @freed.is_empty() }
 
 pub fn License.purchased(self) -> i128 {
   // With the claim on `after`, this fixes the total that the limit is measured against.
@@ -97,7 +98,7 @@ spec fn Change.seats_added(self) -> Int {
   match self {
     :buy(quantity) => quantity
     :retire(quantity) => -quantity
-    :grant_to_person(_) | :grant_to_group(_) | :revoke(_) | :follow_rosters => 0
+    :grant_to_person(_) | :grant_to_group(_) | :revoke(_) => 0
   }
 }
 
@@ -131,7 +132,6 @@ pub fn License.after(self, change: Change, rosters: Rosters) -> License {
       next.person_grants.retain((person, _) => not grantees.people.has(person))
       next.group_grants.retain((group, _) => not grantees.groups.has(group))
     }
-    :follow_rosters => {}
   }
 
   next.seats = next.seats_needed(rosters)

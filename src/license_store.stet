@@ -1,12 +1,15 @@
-// The only module that writes products and their licenses.
+// The only module that writes products and their licenses, or changes who is in a group.
 import error
 import json { Json }
 import sql { Row }
 import server/db { Tx }
 import server/db_group
 import server/tables
+import ./directory { RosterChanges }
 import ./directory_store
-import ./license { Change, Grant, License, Purchase, Seat, SeatChanges, Shortage }
+import ./license {
+  Change, Grant, Grantees, License, Purchase, Rosters, Seat, SeatChanges, Shortage,
+}
 import ./names { Name }
 import ./refusals
 
@@ -68,14 +71,13 @@ pub fn product_names(edit tx: Tx) -> List<Text> {
   tx.all<Text>("select name from {Products.rows()} order by name")
 }
 
-pub fn products_held_by(edit tx: Tx, person: Str) -> List<Text> {
-  tx.all<Text>("select product from {Seats.rows()} where person = {person} order by product")
-}
-
-pub fn products_granted_to(edit tx: Tx, group: Str) -> List<Text> {
-  tx.all<Text>(
-    "select product from {GroupGrants.rows()} where group_name = {group} order by product"
-  )
+// Returns the products that are granted to any of these people directly, or to any of these groups.
+fn products_granted_to(edit tx: Tx, people: [Text], groups: [Text]) -> List<Text> {
+  tx.all<Text>("""
+    select product from {PersonGrants.rows()} where person = any({people})
+    union select product from {GroupGrants.rows()} where group_name = any({groups})
+    order by product
+    """)
 }
 
 pub fn add_product(edit tx: Tx, name: Name) {
@@ -116,27 +118,54 @@ fn license_tables(edit stored: License, edit group: db_group.Tables) {
   group.rows_by_text("seat (product, person)", edit stored.seats)
 }
 
+// Changes groups' members, revokes every grant that `revoked` have, and then updates each license
+// that any of that reaches. It's the only way to change a membership, so none can leave a seat
+// behind. Returns the seats that were taken and freed, by product.
+pub fn change_coverage(
+  edit tx: Tx,
+  members: [RosterChanges],
+  revoked: Grantees = Grantees {},
+) -> Map<Text, SeatChanges> {
+  for roster in members {
+    directory_store.add_members(edit tx, roster.group, roster.joined)
+    directory_store.remove_members(edit tx, roster.group, roster.left)
+  }
+
+  groups = members.map(roster => roster.group) + revoked.groups.keys()
+  reached = products_granted_to(edit tx, revoked.people.keys(), groups)
+  update(edit tx, reached, :revoke(revoked))
+}
+
 // Locks each product's license and saves the change to it, going by the memberships as they now are
 // in this transaction. Pass the products in order, so that two calls can't deadlock. Fails with 409
-// if one would be short of seats, which undoes the whole transaction.
-pub fn update(edit tx: Tx, names: [Text], change: Change) -> List<SeatChanges> {
+// if one would be short of seats, which undoes the whole transaction. The result leaves out those
+// in which no seat moved.
+pub fn update(edit tx: Tx, names: [Text], change: Change) -> Map<Text, SeatChanges> {
   var granted = tx.all<Text>(
     "select distinct group_name from {GroupGrants.rows()} where product = any({names})"
   )
   if change is :grant_to_group(group) { granted.push(group) }
   rosters = directory_store.rosters(edit tx, granted)
 
-  names.map(product => {
-    (seat_changes, _) = db_group.update(
-      edit tx,
-      db_group.key([copy product]),
-      License {},
-      license_tables,
-      License.is_within_limit,
-      stored => stored.apply(change, rosters) catch shortage {
-        fail refusals.not_enough_seats(product, shortage)
-      },
-    )
-    seat_changes
-  })
+  var moved = Map<Text, SeatChanges>()
+  for product in names {
+    seats = update_one(edit tx, product, change, rosters)
+    if not seats.is_empty() { moved[product] = seats }
+  }
+
+  moved
+}
+
+fn update_one(edit tx: Tx, product: Text, change: Change, rosters: Rosters) -> SeatChanges {
+  (seat_changes, _) = db_group.update(
+    edit tx,
+    db_group.key([copy product]),
+    License {},
+    license_tables,
+    License.is_within_limit,
+    stored => stored.apply(change, rosters) catch shortage {
+      fail refusals.not_enough_seats(product, shortage)
+    },
+  )
+  seat_changes
 }

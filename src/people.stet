@@ -5,6 +5,7 @@ import server/http
 import server/owned
 import server/verbs { Verbs }
 import ./access { Admin }
+import ./directory { RosterChanges }
 import ./directory_store { Person }
 import ./license { Grantees }
 import ./license_store
@@ -29,8 +30,8 @@ fn add_person(_: Admin, edit tx: Tx, new: NewPerson) -> http.Response {
 
 fn remove_person(_: Admin, edit tx: Tx, person: Name) {
   directory_store.check_person(edit tx, person)
-  directory_store.remove_from_all_groups(edit tx, person)
-  products = license_store.products_held_by(edit tx, person)
-  _ = license_store.update(edit tx, products, :revoke(Grantees.of_person(person)))
+  groups = directory_store.groups_of(edit tx, person)
+  left = groups.map(group => RosterChanges.leaving(group, person))
+  _ = license_store.change_coverage(edit tx, left, Grantees.of_person(person))
   directory_store.remove_people(edit tx, [copy person])
 }

@@ -26,7 +26,7 @@ pub data ProductChanges is Json {
   revoked_from_groups: List<Text>,
 }
 
-pub fn ProductChanges.seat_changes(self) -> SeatChanges {
+fn ProductChanges.seat_changes(self) -> SeatChanges {
   SeatChanges { taken: @taken.map(seat => seat.person), freed: @freed.map(seat => seat.person) }
 }
 
@@ -38,6 +38,13 @@ pub data Plan is Json {
   directory: DirectoryChanges,
   products: List<ProductChanges>,
   shortages: List<ProductShortage>,
+}
+
+// Returns the seats that the plan takes and frees, for each product in which any moves.
+pub fn Plan.moved_seats(self) -> Map<Text, SeatChanges> {
+  Map
+    .of(@products, listed => (listed.product, listed.seat_changes()))
+    .filter((_, seats) => not seats.is_empty())
 }
 
 // Builds a plan one product at a time, so that only one license has to be in memory.

@@ -56,14 +56,10 @@ fn save(edit tx: Tx, plan: Plan) {
   DirectoryChanges { people, groups, members } = plan.directory
   directory_store.put_synced_people(edit tx, people.added + people.adopted)
   directory_store.put_synced_groups(edit tx, groups.added + groups.adopted)
-  for roster in members {
-    directory_store.add_members(edit tx, roster.group, roster.joined)
-    directory_store.remove_members(edit tx, roster.group, roster.left)
-  }
 
-  products = plan.products.map(listed => listed.product)
-  made = license_store.update(edit tx, products, :revoke(reconcile.removed_by(plan.directory)))
-  if made != plan.products.map(listed => listed.seat_changes()) {
+  // This finds the products for itself, so the check also covers any that the plan left out.
+  moved = license_store.change_coverage(edit tx, members, reconcile.removed_by(plan.directory))
+  if moved != plan.moved_seats() {
     panic("a sync takes and frees the seats that its plan lists")
   }
 
