@@ -43,6 +43,9 @@ fn list_members(_: Admin, edit tx: Tx, group: Name, paging: owned.Wanted<1000>) 
 }
 
 fn add_member(_: Admin, edit tx: Tx, group: Name, person: Name) {
+  // If any product refuses, so does the route, which undoes the membership and the other products.
+  claim if succeeds { license_store.change_coverage returned _ }
+
   directory_store.check_group(edit tx, group)
   directory_store.check_person(edit tx, person)
   _ = license_store.change_coverage(edit tx, [RosterChanges.joining(group, person)])

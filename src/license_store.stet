@@ -126,6 +126,36 @@ pub fn change_coverage(
   members: [RosterChanges],
   revoked: Grantees = Grantees {},
 ) -> Map<Text, SeatChanges> {
+  // It saves each of these changes to the memberships, and no other.
+  claim before directory_store.add_members(_, group, people) {
+    any roster in members { roster.group == group and roster.joined == people }
+  }
+
+  claim before directory_store.remove_members(_, group, people) {
+    any roster in members { roster.group == group and roster.left == people }
+  }
+
+  claim before update(_, _, _) {
+    every roster in members {
+      directory_store.add_members(_, roster.group, roster.joined) returned _
+        and directory_store.remove_members(_, roster.group, roster.left) returned _
+    }
+  }
+
+  // Then it updates every product that's granted to one of those groups, or to one of `revoked`.
+  claim before update(_, names, change) {
+    change == :revoke(revoked) and any products_granted_to(_, people, groups) returned found {
+      found == names
+        and (every roster in members { groups.has(roster.group) })
+        and (every group in revoked.groups { groups.has(group) })
+        and (every person in revoked.people { people.has(person) })
+    }
+  }
+
+  claim before directory_store.add_members(_, _, _) { update never called }
+  claim before directory_store.remove_members(_, _, _) { update never called }
+  claim if succeeds { update returned _ and update never failed }
+
   for roster in members {
     directory_store.add_members(edit tx, roster.group, roster.joined)
     directory_store.remove_members(edit tx, roster.group, roster.left)
@@ -141,6 +171,18 @@ pub fn change_coverage(
 // if one would be short of seats, which undoes the whole transaction. The result leaves out those
 // in which no seat moved.
 pub fn update(edit tx: Tx, names: [Text], change: Change) -> Map<Text, SeatChanges> {
+  // Each product gets this change, with rosters that this call has read, or else the call fails.
+  claim before update_one(_, product, made, rosters) {
+    names.has(product)
+      and made == change
+      and last directory_store.rosters returned read_now
+      and identical(read_now, rosters)
+  }
+
+  claim if succeeds {
+    every product in names { update_one(_, product) returned _ }
+  }
+
   var granted = tx.all<Text>(
     "select distinct group_name from {GroupGrants.rows()} where product = any({names})"
   )
@@ -157,6 +199,9 @@ pub fn update(edit tx: Tx, names: [Text], change: Change) -> Map<Text, SeatChang
 }
 
 fn update_one(edit tx: Tx, product: Text, change: Change, rosters: Rosters) -> SeatChanges {
+  claim before License.apply(_, made, given) { made == change and identical(given, rosters) }
+  claim if succeeds { db_group.update returned _ }
+
   (seat_changes, _) = db_group.update(
     edit tx,
     db_group.key([copy product]),

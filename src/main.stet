@@ -7,19 +7,43 @@ import system
 import server/account
 import server/config
 import server/db { Db }
+import server/db_group
 import server/http
 import server/members
 import server/session
 import server/session_sql
 import ./access
 import ./database
+import ./directory_store
 import ./groups
+import ./license_store
 import ./people
 import ./products
 import ./refusals
 import ./sessions
 import ./sync
 import ./sync_keys
+
+// Whichever route asks, a membership only changes along with the licenses that it reaches.
+claim never uses directory_store.add_members except [license_store.change_coverage]
+claim never uses directory_store.remove_members except [license_store.change_coverage]
+
+// Purchases, grants and seats are only saved by way of `License.apply`.
+claim never uses db_group.update except [license_store.update]
+
+// Of the program's own code, only these write to the database. One that's added here mustn't touch
+// a membership, a grant, a purchase or a seat.
+claim never uses Db.write except [
+  license_store.change_coverage,
+  license_store.update,
+  license_store.add_product,
+  directory_store.add_person,
+  directory_store.put_synced_people,
+  directory_store.remove_people,
+  directory_store.add_group,
+  directory_store.put_synced_groups,
+  directory_store.remove_groups,
+]
 
 // Even a small change loads every seat of the products that it touches, so it needs as much room as
 // the largest directory does.
