@@ -1,7 +1,7 @@
 // What a sync does to people, groups and memberships, on plain values.
 import json { Json }
 import sql { Row }
-import ./license { Rosters }
+import ./license { Rosters, is_member }
 import ./names { Name }
 
 // A sync owns whoever it has listed, and removes them when it stops listing them.
@@ -37,20 +37,84 @@ pub data DirectoryChanges is Json {
   members: List<RosterChanges>,
 }
 
+spec fn is_among(name: Text, names: [Name]) -> Bool {
+  any listed in names { listed == name }
+}
+
+spec fn Export.has_group(self, group: Text) -> Bool {
+  any listed, _ in @groups { listed == group }
+}
+
+spec fn Export.has_member(self, group: Text, person: Text) -> Bool {
+  any listed, members in @groups { listed == group and is_among(person, members) }
+}
+
+// What a sync leaves of a person or a group, which is none if it's removed or was never there.
+spec fn source_after_sync(before: Source?, is_listed: Bool) -> Source? {
+  if is_listed { :sync } else if before == :manual { :manual } else { none }
+}
+
 // Fails if one of the export's groups has a member who isn't among its people.
 pub fn Directory.after_sync(self, exported: Export) -> Directory {
+  claim succeeds == every _, members in exported.groups {
+    every person in members { exported.people.has(person) }
+  }
+
+  claim every name: Text {
+    if succeeds {
+      result.people.get(name)
+          == source_after_sync(@people.get(name), is_among(name, exported.people))
+        and result.groups.get(name)
+          == source_after_sync(@groups.get(name), exported.has_group(name))
+    }
+  }
+
+  // A listed group gets just the listed members. Any other keeps those who remain, if it does.
+  claim every group: Text, person: Text {
+    if succeeds {
+      is_member(person, group, result.rosters)
+        == if exported.has_group(group) {
+          exported.has_member(group, person)
+        } else {
+          is_member(person, group, @rosters)
+            and result.groups.has(group)
+            and result.people.has(person)
+        }
+    }
+  }
+
+  // No export, however short, removes what was added by hand.
+  claim every name: Text {
+    if succeeds {
+      (@people.get(name) != :manual or result.people.has(name))
+        and (@groups.get(name) != :manual or result.groups.has(name))
+    }
+  }
+
+  // Nobody who is removed stays in a group, where they would keep a seat.
+  claim every group: Text, person: Text {
+    if succeeds and is_member(person, group, result.rosters) {
+      result.people.has(person) and result.groups.has(group)
+    }
+  }
+
   listed = Set.of(exported.people)
   people = sources_after_sync(@people, exported.people)
   groups = sources_after_sync(@groups, exported.groups.keys())
 
-  var rosters = Map<Text, Set<Text>>()
-  for group, members in @rosters {
-    if groups.has(group) {
-      rosters[group] = members.filter(person => people.has(person))
-    }
-  }
-
+  var rosters = remaining_members(@rosters, people, groups)
+  spec remaining = rosters
   for group, members in exported.groups {
+    invariant every done, its_members in exported.groups {
+      _rest.has(done) or every person: Text {
+        is_member(person, done, rosters) == is_among(person, its_members)
+      }
+    }
+
+    invariant every other: Text {
+      exported.has_group(other) or identical(rosters.get(other), remaining.get(other))
+    }
+
     if members.first_where(person => not listed.has(person)) is some(person) {
       fail UnlistedMember { group, person }
     }
@@ -61,7 +125,39 @@ pub fn Directory.after_sync(self, exported: Export) -> Directory {
   Directory { people, groups, rosters }
 }
 
+fn remaining_members(
+  rosters: Rosters,
+  people: Map<Text, Source>,
+  groups: Map<Text, Source>,
+) -> Rosters {
+  claim every group: Text, person: Text {
+    is_member(person, group, result)
+      == (is_member(person, group, rosters) and groups.has(group) and people.has(person))
+  }
+
+  var remaining = Map<Text, Set<Text>>()
+  for group, members in rosters {
+    invariant every done: Text, person: Text {
+      is_member(person, done, remaining)
+        == (not _rest.has(done)
+          and is_member(person, done, rosters)
+          and groups.has(done)
+          and people.has(person))
+    }
+
+    if groups.has(group) {
+      remaining[group] = members.filter(person => people.has(person))
+    }
+  }
+
+  remaining
+}
+
 fn sources_after_sync(sources: Map<Text, Source>, listed: [Name]) -> Map<Text, Source> {
+  claim every name: Text {
+    result.get(name) == source_after_sync(sources.get(name), is_among(name, listed))
+  }
+
   var next = sources.filter((_, source) => source == :manual)
   for name in listed { next[name] = :sync }
   next

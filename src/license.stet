@@ -59,7 +59,7 @@ pub fn License.shortage(self) -> Shortage? {
   Shortage { needed: @seats.size, purchased: Int(@purchased()) }
 }
 
-spec fn is_member(person: Text, group: Text, rosters: Rosters) -> Bool {
+pub spec fn is_member(person: Text, group: Text, rosters: Rosters) -> Bool {
   rosters.get(group) is some(members) and members.has(person)
 }
 
