@@ -163,27 +163,99 @@ fn sources_after_sync(sources: Map<Text, Source>, listed: [Name]) -> Map<Text, S
   next
 }
 
-pub fn Directory.changes_to(self, next: Directory) -> DirectoryChanges {
-  nobody = Set<Text>()
-  all_groups = Set.of(@groups.keys() + next.groups.keys()).into_list().sorted()
-  members = all_groups.filter_map(group => {
-    (before, after) = (@rosters.get(group) else nobody, next.rosters.get(group) else nobody)
-    if before == after { return none }
-    RosterChanges {
-      group,
-      joined: after.difference(before).into_list().sorted(),
-      left: before.difference(after).into_list().sorted(),
+spec fn NameChanges.are_exact(self, before: Map<Text, Source>, after: Map<Text, Source>) -> Bool {
+  every name: Text {
+    @added.has(name) == (after.has(name) and not before.has(name))
+      and @adopted.has(name) == (before.get(name) == :manual and after.get(name) == :sync)
+      and @removed.has(name) == (before.has(name) and not after.has(name))
+  }
+}
+
+pub spec fn DirectoryChanges.joins(self, person: Text, group: Text) -> Bool {
+  any roster in @members { roster.group == group and roster.joined.has(person) }
+}
+
+pub spec fn DirectoryChanges.leaves(self, person: Text, group: Text) -> Bool {
+  any roster in @members { roster.group == group and roster.left.has(person) }
+}
+
+// Whether these are all of the differences between two directories, and nothing more.
+pub spec fn DirectoryChanges.are_exact(self, before: Directory, after: Directory) -> Bool {
+  @people.are_exact(before.people, after.people)
+    and @groups.are_exact(before.groups, after.groups)
+    and every group: Text, person: Text {
+      was_in = is_member(person, group, before.rosters)
+      is_in = is_member(person, group, after.rosters)
+      @joins(person, group) == (is_in and not was_in)
+        and @leaves(person, group) == (was_in and not is_in)
     }
-  })
+}
+
+pub fn Directory.changes_to(self, next: Directory) -> DirectoryChanges {
+  claim result.are_exact(self, next)
 
   DirectoryChanges {
     people: name_changes(@people, next.people),
     groups: name_changes(@groups, next.groups),
-    members,
+    members: member_changes(@rosters, next.rosters),
+  }
+}
+
+fn member_changes(before: Rosters, after: Rosters) -> List<RosterChanges> {
+  claim every roster in result { roster.are_exact(before, after) }
+  claim every group: Text {
+    is_unchanged(group, before, after) or any roster in result { roster.group == group }
+  }
+
+  groups = Set.of(before.keys() + after.keys()).into_list().sorted()
+  prove every group: Text { groups.has(group) == (before.has(group) or after.has(group)) }
+  var changed = List<RosterChanges>()
+  for at, group in groups {
+    invariant every roster in changed { roster.are_exact(before, after) }
+    invariant every done in 0..at {
+      is_unchanged(groups[done], before, after)
+        or any roster in changed { roster.group == groups[done] }
+    }
+
+    if roster_changes(group, before, after) is some(roster) { changed.push(roster) }
+  }
+
+  changed
+}
+
+spec fn is_unchanged(group: Text, before: Rosters, after: Rosters) -> Bool {
+  every person: Text {
+    is_member(person, group, before) == is_member(person, group, after)
+  }
+}
+
+spec fn RosterChanges.are_exact(self, before: Rosters, after: Rosters) -> Bool {
+  every person: Text {
+    (was_in, is_in) = (is_member(person, @group, before), is_member(person, @group, after))
+    @joined.has(person) == (is_in and not was_in) and @left.has(person) == (was_in and not is_in)
+  }
+}
+
+fn roster_changes(group: Text, before: Rosters, after: Rosters) -> RosterChanges? {
+  claim if result is some(roster) {
+    roster.group == group and roster.are_exact(before, after)
+  } else {
+    is_unchanged(group, before, after)
+  }
+
+  nobody = Set<Text>()
+  (had, has) = (before.get(group) else nobody, after.get(group) else nobody)
+  if had == has { return none }
+  RosterChanges {
+    group,
+    joined: has.difference(had).into_list().sorted(),
+    left: had.difference(has).into_list().sorted(),
   }
 }
 
 fn name_changes(before: Map<Text, Source>, after: Map<Text, Source>) -> NameChanges {
+  claim result.are_exact(before, after)
+
   NameChanges {
     added: after.keys().filter(name => not before.has(name)).sorted(),
     adopted: before.keys()
