@@ -3,7 +3,7 @@ import codec
 import json { Json }
 import sha256
 import ./directory { Directory, DirectoryChanges, Export }
-import ./license { Change, Grantees, License, Rosters, SeatChanges }
+import ./license { Change, Grantees, License, Rosters, SeatChanges, is_member }
 
 pub data InGroup { group: Text }
 
@@ -55,20 +55,98 @@ pub type Planner {
   products: List<ProductChanges> = [],
   shortages: List<ProductShortage> = [],
 }
+  claim every name: Text {
+    @removed.people.has(name) == @directory.people.removed.has(name)
+      and @removed.groups.has(name) == @directory.groups.removed.has(name)
+  }
 
 pub fn Planner.new(current: Directory, exported: Export) -> Planner {
+  claim if succeeds { result.products.is_empty() and result.shortages.is_empty() }
+  claim if current.after_sync(exported) returns synced {
+    succeeds
+      and result.directory.are_exact(current, synced)
+      and identical(result.rosters, synced.rosters)
+  }
+
   next = current.after_sync(exported)
   changes = current.changes_to(next)
   Planner { removed: removed_by(changes), directory: changes, rosters: next.rosters }
 }
 
 pub fn removed_by(changes: DirectoryChanges) -> Grantees {
+  claim every name: Text {
+    result.people.has(name) == changes.people.removed.has(name)
+      and result.groups.has(name) == changes.groups.removed.has(name)
+  }
+
   Grantees { people: Set.of(changes.people.removed), groups: Set.of(changes.groups.removed) }
 }
 
+// Whether one of the license's grants would still reach this person after the sync.
+spec fn Planner.covers(self, person: Text, license: License) -> Bool {
+  (license.person_grants.has(person) and not @removed.people.has(person))
+    or any group, _ in license.group_grants {
+      not @removed.groups.has(group) and is_member(person, group, @rosters)
+    }
+}
+
+// Whether the sync would leave all of the license's seats and grants as they are.
+spec fn Planner.spares(self, license: License) -> Bool {
+  every name: Text {
+    license.seats.has(name) == @covers(name, license)
+      and not (license.person_grants.has(name) and @removed.people.has(name))
+      and not (license.group_grants.has(name) and @removed.groups.has(name))
+  }
+}
+
+spec fn has_seat_of(seats: [ListedSeat], person: Text) -> Bool {
+  any seat in seats { seat.person == person }
+}
+
+// Whether these are all of the sync's changes to the license, and nothing more.
+spec fn Planner.would_make(self, listed: ProductChanges, license: License) -> Bool {
+  every name: Text {
+    has_seat_of(listed.taken, name) == (@covers(name, license) and not license.seats.has(name))
+      and has_seat_of(listed.freed, name)
+        == (license.seats.has(name) and not @covers(name, license))
+      and listed.revoked_from_people.has(name)
+        == (license.person_grants.has(name) and @removed.people.has(name))
+      and listed.revoked_from_groups.has(name)
+        == (license.group_grants.has(name) and @removed.groups.has(name))
+  }
+}
+
 pub fn Planner.add_product(edit self, product: Text, current: License) {
+  claim identical(self, Planner { ..old self, products: @products, shortages: @shortages })
+
+  // A product is only left out if nothing about it changes.
+  claim if @products.size == (old @products).size {
+    @products == old @products and (old self).spares(current)
+  } else {
+    @products.last() is some(listed)
+      and @products == old @products + [listed]
+      and listed.product == product
+      and (old self).would_make(listed, current)
+  }
+
+  // A product that's within its limit gets a shortage exactly if the sync would take it over.
+  spec wanted = current.after(:revoke(old @removed), old @rosters)
+  claim if current.is_within_limit() {
+    if wanted.seats.size <= current.purchased() {
+      @shortages == old @shortages
+    } else {
+      @shortages.last() is some(short)
+        and @shortages == old @shortages + [short]
+        and short.product == product
+        and short.needed == wanted.seats.size
+        and short.purchased == current.purchased()
+    }
+  }
+
   next = current.after(:revoke(@removed), @rosters)
+  prove every person: Text { next.seats.has(person) == @covers(person, current) }
   if next == current { return }
+  listed = @changes_between(product, current, next)
   if next.shortage() is some(shortage) {
     @shortages.push(ProductShortage {
       product,
@@ -77,9 +155,16 @@ pub fn Planner.add_product(edit self, product: Text, current: License) {
     })
   }
 
+  @products.push(listed)
+}
+
+fn Planner.changes_between(self, product: Text, current: License, next: License) -> ProductChanges {
+  proved require every person: Text { next.seats.has(person) == @covers(person, current) }
+  claim result.product == product and @would_make(result, current)
+
   seats = current.seat_changes_to(next)
   (gains, losses) = @reasons(current)
-  @products.push(ProductChanges {
+  ProductChanges {
     product,
     taken: seats.taken.map(person => ListedSeat { person, why: reasons_of(person, gains) }),
     freed: seats.freed.map(person => ListedSeat {
@@ -90,7 +175,7 @@ pub fn Planner.add_product(edit self, product: Text, current: License) {
       person => current.person_grants.has(person)
     ),
     revoked_from_groups: @directory.groups.removed.filter(group => current.group_grants.has(group)),
-  })
+  }
 }
 
 type Reasons = Map<Text, List<Reason>>
