@@ -206,6 +206,17 @@ fn reasons_of(person: Str, reasons: Reasons) -> List<Reason> {
 // The id is a hash of the changes, so a dry reconcile needn't save anything for a sync to tell that
 // it would make the same ones. It leaves out the shortages, which buying seats can mend.
 pub fn Planner.finish(take self) -> Plan {
-  id = codec.hex(sha256.sha256(json.encode((@directory, @products))))
+  claim result.directory == old @directory
+  claim result.products == old @products and result.shortages == old @shortages
+  claim result.id == codec.hex(sha256.sha256(text_of(result.directory, result.products)))
+
+  id = codec.hex(sha256.sha256(text_of(@directory, @products)))
   Plan { id, directory: @directory, products: @products, shortages: @shortages }
+}
+
+fn text_of(directory: DirectoryChanges, products: List<ProductChanges>) -> Text {
+  // All of the changes can be read back, so plans that differ in any of them have different texts.
+  claim json.try_decode<(DirectoryChanges, List<ProductChanges>)>(result) == (directory, products)
+
+  json.encode((directory, products))
 }
