@@ -2,7 +2,7 @@
 import codec
 import json { Json }
 import sha256
-import ./directory { Directory, DirectoryChanges, Export }
+import ./directory { Directory, DirectoryChanges, Export, RosterChanges }
 import ./license { Change, Grantees, License, Rosters, SeatChanges, is_member }
 
 pub data InGroup { group: Text }
@@ -116,6 +116,49 @@ spec fn Planner.would_make(self, listed: ProductChanges, license: License) -> Bo
   }
 }
 
+// Whether `reason` names a path to the license that this change to a group gives the person.
+spec fn is_gain(reason: Reason, person: Text, roster: RosterChanges, license: License) -> Bool {
+  license.group_grants.has(roster.group)
+    and roster.joined.has(person)
+    and reason is :joined_group(place)
+    and place.group == roster.group
+}
+
+// Whether `reason` names a path to the license that this change to a group takes from the person.
+spec fn Planner.is_loss(
+  self,
+  reason: Reason,
+  person: Text,
+  roster: RosterChanges,
+  license: License,
+) -> Bool {
+  license.group_grants.has(roster.group) and roster.left.has(person) and match reason {
+    :left_group(place) => place.group == roster.group and not @removed.groups.has(roster.group)
+    :group_removed(place) => place.group == roster.group and @removed.groups.has(roster.group)
+    :joined_group(_) | :person_removed => false
+  }
+}
+
+// Whether each listed seat has all of its true reasons, and no other.
+spec fn Planner.is_explained(self, listed: ProductChanges, license: License) -> Bool {
+  (every seat in listed.taken {
+    every reason: Reason {
+      seat.why.has(reason)
+        == any roster in @directory.members { is_gain(reason, seat.person, roster, license) }
+    }
+  })
+    and every seat in listed.freed {
+      every reason: Reason {
+        seat.why.has(reason)
+          == if @removed.people.has(seat.person) {
+            reason == :person_removed
+          } else {
+            any roster in @directory.members { @is_loss(reason, seat.person, roster, license) }
+          }
+      }
+    }
+}
+
 pub fn Planner.add_product(edit self, product: Text, current: License) {
   claim identical(self, Planner { ..old self, products: @products, shortages: @shortages })
 
@@ -127,6 +170,7 @@ pub fn Planner.add_product(edit self, product: Text, current: License) {
       and @products == old @products + [listed]
       and listed.product == product
       and (old self).would_make(listed, current)
+      and (old self).is_explained(listed, current)
   }
 
   // A product that's within its limit gets a shortage exactly if the sync would take it over.
@@ -161,6 +205,7 @@ pub fn Planner.add_product(edit self, product: Text, current: License) {
 fn Planner.changes_between(self, product: Text, current: License, next: License) -> ProductChanges {
   proved require every person: Text { next.seats.has(person) == @covers(person, current) }
   claim result.product == product and @would_make(result, current)
+  claim @is_explained(result, current)
 
   seats = current.seat_changes_to(next)
   (gains, losses) = @reasons(current)
@@ -180,10 +225,34 @@ fn Planner.changes_between(self, product: Text, current: License, next: License)
 
 type Reasons = Map<Text, List<Reason>>
 
+spec fn gives(reasons: Reasons, person: Text, reason: Reason) -> Bool {
+  reasons.get(person) is some(found) and found.has(reason)
+}
+
 // Returns the paths to this license that each person gains, and those that each loses.
 fn Planner.reasons(self, current: License) -> (Reasons, Reasons) {
+  claim every person: Text, reason: Reason {
+    gives(result.0, person, reason)
+      == any roster in @directory.members { is_gain(reason, person, roster, current) }
+  }
+
+  claim every person: Text, reason: Reason {
+    gives(result.1, person, reason)
+      == any roster in @directory.members { @is_loss(reason, person, roster, current) }
+  }
+
   var gains = Map<Text, List<Reason>>(), losses = Map<Text, List<Reason>>()
-  for roster in @directory.members {
+  for at, roster in @directory.members {
+    invariant every person: Text, reason: Reason {
+      gives(gains, person, reason)
+        == any done in 0..at { is_gain(reason, person, @directory.members[done], current) }
+    }
+
+    invariant every person: Text, reason: Reason {
+      gives(losses, person, reason)
+        == any done in 0..at { @is_loss(reason, person, @directory.members[done], current) }
+    }
+
     if not current.group_grants.has(roster.group) { continue }
     place = InGroup { group: roster.group }
     loss: Reason = if @removed.groups.has(roster.group) {
@@ -192,11 +261,20 @@ fn Planner.reasons(self, current: License) -> (Reasons, Reasons) {
       :left_group(place)
     }
 
-    for person in roster.joined { gains.get_or_insert(person, []).push(:joined_group(place)) }
-    for person in roster.left { losses.get_or_insert(person, []).push(loss) }
+    add_reason(edit gains, roster.joined, :joined_group(place))
+    add_reason(edit losses, roster.left, loss)
   }
 
   (gains, losses)
+}
+
+fn add_reason(edit reasons: Reasons, people: [Text], added: Reason) {
+  claim every person: Text, reason: Reason {
+    gives(reasons, person, reason)
+      == (gives(old reasons, person, reason) or (people.has(person) and reason == added))
+  }
+
+  for person in people { reasons.get_or_insert(person, []).push(added) }
 }
 
 fn reasons_of(person: Str, reasons: Reasons) -> List<Reason> {
