@@ -1,7 +1,7 @@
 // The routes that bring the stored people and groups in line with the directory.
 import error
 import json
-import server/db { Tx }
+import server/db { Db, Tx }
 import server/http
 import server/verbs { Verbs }
 import ./access { Syncer }
@@ -25,12 +25,35 @@ pub fn add_routes(edit router: http.Router<Text>) {
   })
 }
 
-fn dry_reconcile(_: Syncer, edit tx: Tx, exported: Export) -> Plan { plan_for(edit tx, exported) }
+fn dry_reconcile(_: Syncer, edit tx: Tx, exported: Export) -> Plan {
+  claim never uses Db.write
+  claim if succeeds { last plan_for(_, exported) returned plan and plan == result }
+
+  plan_for(edit tx, exported)
+}
 
 // The id of the plan that a dry reconcile gave for the same directory.
 data Approved is http.Query { plan: Text }
 
 fn apply_sync(_: Syncer, edit tx: Tx, approved: Approved, exported: Export) -> http.Response {
+  // It saves only what a dry reconcile would list now, and only if that's the plan that was
+  // approved.
+  claim never uses Db.write except [save]
+  claim before save(_, saved) {
+    last plan_for(_, exported) returned fresh
+      and fresh == saved
+      and saved.id == approved.plan
+      and saved.shortages.is_empty()
+      and save never called
+  }
+
+  // It turns down no approved plan that fits, and fails unless all of it was saved.
+  claim after plan_for returned fresh {
+    fresh.id != approved.plan or not fresh.shortages.is_empty() or save called
+  }
+
+  claim if succeeds { save returned _ }
+
   plan = plan_for(edit tx, exported)
   if plan.id != approved.plan {
     fail error.conflict(
@@ -53,6 +76,41 @@ fn apply_sync(_: Syncer, edit tx: Tx, approved: Approved, exported: Export) -> h
 // The licenses follow the memberships, and have to let go of a person or a group before it's
 // removed.
 fn save(edit tx: Tx, plan: Plan) {
+  // Each write has the plan's own lists, and none is left out.
+  spec listed = plan.directory
+  claim before directory_store.put_synced_people(_, names) {
+    names == listed.people.added + listed.people.adopted
+  }
+
+  claim before directory_store.put_synced_groups(_, names) {
+    names == listed.groups.added + listed.groups.adopted
+  }
+
+  claim before directory_store.remove_people(_, names) { names == listed.people.removed }
+  claim before directory_store.remove_groups(_, names) { names == listed.groups.removed }
+  claim before license_store.change_coverage(_, rosters, revoked) {
+    rosters == listed.members and every name: Text {
+      revoked.people.has(name) == listed.people.removed.has(name)
+        and revoked.groups.has(name) == listed.groups.removed.has(name)
+    }
+  }
+
+  claim if succeeds {
+    directory_store.put_synced_people returned _
+      and directory_store.put_synced_groups returned _
+      and license_store.change_coverage returned _
+      and directory_store.remove_groups returned _
+      and directory_store.remove_people returned _
+  }
+
+  claim never uses Db.write except [
+    directory_store.put_synced_people,
+    directory_store.put_synced_groups,
+    license_store.change_coverage,
+    directory_store.remove_groups,
+    directory_store.remove_people,
+  ]
+
   DirectoryChanges { people, groups, members } = plan.directory
   directory_store.put_synced_people(edit tx, people.added + people.adopted)
   directory_store.put_synced_groups(edit tx, groups.added + groups.adopted)
@@ -68,12 +126,34 @@ fn save(edit tx: Tx, plan: Plan) {
 }
 
 fn plan_for(edit tx: Tx, exported: Export) -> Plan {
+  // The plan goes from the stored directory to this export, by way of every product's own license.
+  claim before Planner.new(from, to) {
+    last directory_store.load returned stored
+      and identical(stored, from)
+      and identical(to, exported)
+  }
+
+  claim before Planner.add_product(_, product, license) {
+    last license_store.load(_, product) returned stored and identical(stored, license)
+  }
+
+  claim before Planner.finish(_) {
+    any license_store.product_names returned names {
+      every product in names { Planner.add_product(_, product) returned _ }
+    }
+  }
+
+  claim if succeeds { last Planner.finish returned plan and plan == result }
+
   current = directory_store.load(edit tx)
   var planner = Planner(current, exported) catch unlisted {
     fail refusals.unlisted_member(unlisted)
   }
 
-  for product in license_store.product_names(edit tx) {
+  products = license_store.product_names(edit tx)
+  for at, product in products {
+    invariant every done in 0..at { Planner.add_product(_, products[done]) returned _ }
+
     planner.add_product(product, license_store.load(edit tx, product))
   }
 
