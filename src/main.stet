@@ -49,7 +49,18 @@ claim never uses Db.write except [
 // the largest directory does.
 const license_work = http.Options { memory: 1 << 30, cpu: 30s, time_limit: 10m }
 
+// These check their callers for themselves.
+spec fn is_open_to_others(route: Text) -> Bool {
+  route is "POST /reconcile" | "POST /sync" | "POST /login" | "POST /logout" | "POST /password"
+    | "POST /keys" | "GET /healthz"
+}
+
 fn add_routes(edit router: http.Router<Text>) {
+  // Every other route is for the administrator alone.
+  claim before http.Router.adds(_, route, _) {
+    route.entry is :staff or is_open_to_others(route.text)
+  }
+
   router.with(license_work, group => {
     groups.add_routes(edit group)
     people.add_routes(edit group)
