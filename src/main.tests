@@ -6,6 +6,7 @@ import server/access_test { Customer }
 import server/db { Schema }
 import server/scenarios { Reply, TestClient, anonymous, as_user, becomes_true }
 import server/test_db
+import server/two_worlds
 import ./model { Action, Group, Listing, Model, Outcome, Person, Product }
 
 with scenarios
@@ -376,6 +377,19 @@ test "a sync leaves what was added by hand, apart from a leaver's place in it" {
   })
 }
 
+test "names that mean something to SQL are synced like any other" {
+  with_server(admin => {
+    add_product(admin, "null", 2)
+    add_group(admin, "null", [])
+    expect grant(admin, "null", "null").status() == 204
+
+    _ = run_sync(admin, `{"people":["null","o'neil"],"groups":{"null":["null","o'neil"]}}`)
+    expect holders(admin, "null") == ["null", "o'neil"]
+    _ = run_sync(admin, `{"people":[],"groups":{}}`)
+    expect holders(admin, "null").is_empty() and listed(admin, "/people", "name").is_empty()
+  })
+}
+
 test "a sync that's short of seats is refused whole, and goes through once they're bought" {
   with_server(admin => {
     set_up_school(admin)
@@ -513,6 +527,23 @@ test "a key is refused by every route but the sync's" {
       :shared("/*"),
       :untested("/password"),  // It would end the set-up's sessions, so the test above tries it.
     ],
+  )
+}
+
+test "a stranger can't tell that there are any people, groups, products or keys" {
+  set_time_limit(5m)
+  two_worlds.run(
+    scene => with_server(_ => scene()),
+    worlds => {
+      admin = as_user("admin").with_login(log_in(password))
+      _ = worlds.secretly(owner: admin, outsiders: [anonymous()], () => {
+        add_people(admin, ["ann"])
+        add_group(admin, "art", ["ann"])
+        add_product(admin, "cad", 1)
+        expect grant(admin, "cad", "art").status() == 204
+        add_key(admin)
+      })
+    },
   )
 }
 
