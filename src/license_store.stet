@@ -200,7 +200,7 @@ pub fn update(edit tx: Tx, names: [Text], change: Change) -> Map<Text, SeatChang
 
 fn update_one(edit tx: Tx, product: Text, change: Change, rosters: Rosters) -> SeatChanges {
   claim before License.apply(_, made, given) { made == change and identical(given, rosters) }
-  claim if succeeds { db_group.update returned _ }
+  claim if succeeds { License.apply returned _ and db_group.update returned _ }
 
   (seat_changes, _) = db_group.update(
     edit tx,

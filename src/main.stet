@@ -34,8 +34,9 @@ claim never uses db_group.update except [license_store.update]
 // Of the program's own code, only these write to the database. One that's added here mustn't touch
 // a membership, a grant, a purchase or a seat.
 claim never uses Db.write except [
-  license_store.change_coverage,
-  license_store.update,
+  directory_store.add_members,
+  directory_store.remove_members,
+  db_group.update,
   license_store.add_product,
   directory_store.add_person,
   directory_store.put_synced_people,

@@ -1,4 +1,5 @@
 // These tests run the real server beside an empty database, on a simulated network and clock.
+import error
 import json { Json }
 import keys { FakeKeys }
 import tasks
@@ -258,6 +259,28 @@ test "a group's seats are reclaimed with it, and a member's with them" {
 
     add_group(admin, "art", ["ann"])
     expect holders(admin, "cad") == ["bo"]
+  })
+}
+
+// Deleting a group deletes its memberships without `change_coverage`, which is safe only after
+// this.
+test "the database won't remove a group or a person that a seat rests on" {
+  with_server(admin => {
+    set_up_school(admin)
+    before = stored_rows()
+    add_group(admin, "ungranted", ["ann"])
+    with db.Pool = db.new_pool(), db.Db = test_db.of_scene() {
+      db.transaction(tx => directory_store.remove_groups(edit tx, ["ungranted"]))
+      expect db.transaction(tx => directory_store.remove_groups(edit tx, [
+        "art",
+      ])) fails error.Error { .. }
+      expect db.transaction(tx => {
+        directory_store.remove_members(edit tx, "art", ["ann"])
+        directory_store.remove_people(edit tx, ["ann"])
+      }) fails error.Error { .. }
+
+      expect stored_rows() == before
+    }
   })
 }
 

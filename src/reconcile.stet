@@ -62,6 +62,7 @@ pub type Planner {
 
 pub fn Planner.new(current: Directory, exported: Export) -> Planner {
   claim if succeeds { result.products.is_empty() and result.shortages.is_empty() }
+  claim if succeeds { current.after_sync(exported) returns _ }
   claim if current.after_sync(exported) returns synced {
     succeeds
       and result.directory.are_exact(current, synced)
