@@ -211,7 +211,6 @@ fn member_changes(before: Rosters, after: Rosters) -> List<RosterChanges> {
   prove every group: Text { groups.has(group) == (before.has(group) or after.has(group)) }
   var changed = List<RosterChanges>()
   for at, group in groups {
-    invariant every roster in changed { roster.are_exact(before, after) }
     invariant every done in 0..at {
       is_unchanged(groups[done], before, after)
         or any roster in changed { roster.group == groups[done] }

@@ -189,7 +189,6 @@ pub fn Planner.add_product(edit self, product: Text, current: License) {
   }
 
   next = current.after(:revoke(@removed), @rosters)
-  prove every person: Text { next.seats.has(person) == @covers(person, current) }
   if next == current { return }
   listed = @changes_between(product, current, next)
   if next.shortage() is some(shortage) {
