@@ -262,8 +262,7 @@ test "a group's seats are reclaimed with it, and a member's with them" {
   })
 }
 
-// Deleting a group deletes its memberships without `change_coverage`, which is safe only after
-// this.
+// A group's memberships are deleted with it, and no seat moves, so it mustn't still have a grant.
 test "the database won't remove a group or a person that a seat rests on" {
   with_server(admin => {
     set_up_school(admin)
@@ -271,9 +270,10 @@ test "the database won't remove a group or a person that a seat rests on" {
     add_group(admin, "ungranted", ["ann"])
     with db.Pool = db.new_pool(), db.Db = test_db.of_scene() {
       db.transaction(tx => directory_store.remove_groups(edit tx, ["ungranted"]))
-      expect db.transaction(tx => directory_store.remove_groups(edit tx, [
-        "art",
-      ])) fails error.Error { .. }
+      expect db.transaction(tx => {
+        directory_store.remove_groups(edit tx, ["art"])
+      }) fails error.Error { .. }
+
       expect db.transaction(tx => {
         directory_store.remove_members(edit tx, "art", ["ann"])
         directory_store.remove_people(edit tx, ["ann"])
