@@ -16,7 +16,10 @@ from service import server
 STAFF = 4000
 SMALL = 300  # how many small groups there are, and how many small products
 MOST_READS_PER_ROW = 20
-TABLES = "person staff_group membership product purchase person_grant group_grant seat".split()
+
+# Only the large tables' reads count, since scanning one of a page or two is as quick as an index.
+LARGE_TABLES = ["person", "membership", "person_grant", "seat"]
+TABLES = LARGE_TABLES + ["staff_group", "product", "purchase", "group_grant"]
 
 
 def sql(statement):
@@ -30,16 +33,70 @@ def rows_read():
         and backend_type = 'client backend' and pid <> pg_backend_pid()"""
     while sql(others) != "0":
         time.sleep(0.02)
-    return int(sql("""select (select sum(seq_tup_read) from pg_stat_user_tables)
-        + (select sum(idx_tup_read) from pg_stat_user_indexes)"""))
+    is_large = f"relname in {tuple(LARGE_TABLES)}"
+    return int(sql(f"""select (select sum(seq_tup_read) from pg_stat_user_tables where {is_large})
+        + (select sum(idx_tup_read) from pg_stat_user_indexes where {is_large})"""))
 
 
-def reads_per_row(act):
-    stored = int(sql("select " + " + ".join(f"(select count(*) from {table})" for table in TABLES)))
+def directory(classes, class_size, first=0):
+    """Everyone is in staff, and the head is in each class that has anyone."""
+    people = ["head"] + [f"person{number}" for number in range(first, first + STAFF)]
+    groups = {"staff": people}
+    for number in range(classes):
+        groups[f"class{number}"] = ["head", *people[number + 1:]][:class_size]
+    return {"people": people, "groups": groups}
+
+
+def add_tools(admin):
+    for number in range(SMALL):
+        admin.add_product(f"tool{number}", 5)
+        admin.ok("PUT", f"/products/tool{number}/groups/class{number}")
+
+
+def use_the_largest(admin):
+    """After five runs of a statement, Postgres may keep one plan for it, whatever its values."""
+    for _ in range(6):
+        admin.ok("PUT", "/products/mail/groups/staff")
+
+
+def reads_of(act):
     before = rows_read()
     with server(port) as admin:
+        use_the_largest(admin)
         act(admin)
-    return (rows_read() - before) // stored
+    return rows_read() - before
+
+
+def excess_reads(class_size, are_statistics_current):
+    """Returns the reads per stored row of each request that makes too many."""
+    sql(f"truncate {', '.join(TABLES)}")
+    analyze = f"analyze {', '.join(TABLES)}"
+    with server(port) as admin:
+        admin.sync(directory(0, 0))
+        admin.add_product("mail", STAFF + 1)
+        admin.ok("PUT", "/products/mail/groups/staff")
+        sql("insert into person_grant select product, person from seat")  # quicker than the route
+        sql(analyze)
+        admin.sync(directory(SMALL, class_size))
+        add_tools(admin)
+    if are_statistics_current:
+        sql(analyze)
+
+    def call(method, path):
+        return lambda admin: admin.ok(method, path)
+
+    lists = ["people", "groups", "groups/staff/members", "products", "products/mail/seats"]
+    acts = {f"list {path}": call("GET", f"/{path}?limit=1000") for path in lists} | {
+        "sync nothing": lambda admin: admin.sync(directory(SMALL, class_size)),
+        "sync every class": lambda admin: admin.sync(directory(SMALL, 3, first=SMALL)),
+        "remove a member of every class": call("DELETE", "/people/head"),
+        "remove every class": lambda admin: admin.sync(directory(0, 0)),
+        "remove staff": call("DELETE", "/groups/staff"),
+    }
+    stored = sum(int(sql(f"select count(*) from {table}")) for table in LARGE_TABLES)
+    overhead = reads_of(lambda admin: None)
+    reads = {name: (reads_of(act) - overhead) // stored for name, act in acts.items()}
+    return {name: count for name, count in reads.items() if count > MOST_READS_PER_ROW}
 
 
 if not shutil.which("psql"):
@@ -48,19 +105,13 @@ if not shutil.which("psql"):
     sys.exit()
 
 port = int(os.environ["PORT"])
-people = [f"person{number}" for number in range(STAFF)]
-directory = {"people": people, "groups": {"staff": people} | {f"class{n}": [] for n in range(SMALL)}}
+os.environ["SQL_POOL"] = "3"  # Transactions then share one connection, and so its plans.
+with server(port):  # This makes the tables.
+    for table in TABLES:
+        sql(f"alter table {table} set (autovacuum_enabled = off)")
 
-with server(port) as admin:
-    admin.sync(directory)
-    admin.add_product("mail", STAFF)
-    admin.ok("PUT", "/products/mail/groups/staff")
-    for number in range(SMALL):
-        admin.add_product(f"tool{number}", 5)
-
-sql("analyze " + ", ".join(TABLES))
-reads = {
-    "reconcile": reads_per_row(lambda admin: admin.ok("POST", "/reconcile", directory)),
-    "list products": reads_per_row(lambda admin: admin.ok("GET", "/products?limit=1000")),
+excess = {
+    "empty classes": excess_reads(class_size=0, are_statistics_current=True),
+    "new classes": excess_reads(class_size=2, are_statistics_current=False),
 }
-assert max(reads.values()) <= MOST_READS_PER_ROW, reads
+assert not any(excess.values()), excess
