@@ -1,10 +1,29 @@
-// The tables.
+// The database and its tables.
+import settings
 import server/api_keys_sql
 import server/db
 import server/db_group
 import server/idempotency_sql
 import server/members_sql
 import server/session_sql
+
+// Transactions behave as if they ran one at a time, across all copies of the server. So what a
+// handler has checked is still true when it commits.
+pub fn open() -> db.Database {
+  url = settings.postgres("DATABASE_URL") else fail settings.invalid("DATABASE_URL", "is required")
+  var opened = db.open(preferring_indexes(url), db.all_serializable())
+  if settings.int("SQL_POOL", 1, 1024) is some(size) { opened.set_max_connections(size) }
+  opened
+}
+
+// One group or product often has most of a table's rows. Postgres would take it for the usual one,
+// and scan the whole table for each of the others. A scan that it can't avoid then looks so costly
+// that it would compile the statement first, so that's turned off too.
+fn preferring_indexes(url: settings.Postgres) -> settings.Postgres {
+  // A pooler doesn't keep a session's settings, so there they have to be the role's (README.md).
+  if url.options.has(("pgbouncer", "true")) { return url }
+  url.with_setting("enable_seqscan", "off").with_setting("jit", "off")
+}
 
 pub type Migrations {}
 

@@ -84,9 +84,7 @@ fn main() {
   // Check the settings first, since a migration can't be undone.
   http_config.validate(host)
 
-  // Transactions behave as if they ran one at a time, across all copies of the server. So what a
-  // handler has checked is still true when it commits.
-  var opened = db.open_from_settings(db.all_serializable())
+  var opened = database.open()
   opened.migrate<database.Migrations>()
 
   account.reserve_hash_memory()
