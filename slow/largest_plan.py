@@ -1,9 +1,10 @@
 #!/usr/bin/env python3
-"""Applies a plan that takes 900,000 seats.
+"""Finds the largest plan that a dry reconcile has room for, and applies it.
 
-It takes minutes, so run it by hand:
+It takes about ten minutes, so run it by hand:
     stet build && DATA=$(mktemp -d) PROGRAM=tmp/main PORT=8090 kit/bin/with-database slow/largest_plan.py
 """
+import bisect
 import os
 import sys
 
@@ -11,13 +12,41 @@ sys.dont_write_bytecode = True
 sys.path.append(os.path.join(os.path.dirname(__file__), "..", "test"))
 from service import server
 
-STAFF = 30_000
-people = [str(number).ljust(254, "x") for number in range(STAFF)]
+PRODUCTS = [f"tool{number}" for number in range(63)]
+MOST_STAFF = 140_000
+
+
+def apply_largest_plan(admin, people):
+    directory = {"people": people, "groups": {"staff": people}}
+    admin.ok("POST", "/groups", {"name": "staff"})
+
+    def grant_first(count):
+        for number, product in enumerate(PRODUCTS):
+            admin.ok("PUT" if number < count else "DELETE", f"/products/{product}/groups/staff")
+
+    def is_too_large(count):
+        grant_first(count)
+        status, _ = admin.call("POST", "/reconcile", directory)
+        assert status in (200, 507), status
+        return status == 507
+
+    most = bisect.bisect(range(len(PRODUCTS) + 1), False, key=is_too_large) - 1
+    assert 25 <= most < len(PRODUCTS), most
+    print(f"applying {most * len(people):,} seats", flush=True)
+    grant_first(most)
+    admin.sync(directory)
+    assigned = [product["assigned"] for product in admin.ok("GET", "/products?limit=1000")["items"]]
+    assert sum(assigned) == most * len(people)
+
+    # A plan that frees them all again may be a little larger, so they go a product at a time.
+    grant_first(0)
+    admin.sync({"people": [], "groups": {}})
+
 
 with server(int(os.environ["PORT"])) as admin:
-    admin.ok("POST", "/groups", {"name": "staff"})
-    for number in range(30):
-        admin.add_product(f"tool{number}", STAFF)
-        admin.ok("PUT", f"/products/tool{number}/groups/staff")
+    for product in PRODUCTS:
+        admin.add_product(product, MOST_STAFF)
 
-    admin.sync({"people": people, "groups": {"staff": people}})
+    # The longest names cost the most for each seat, and ordinary ones allow the most seats.
+    apply_largest_plan(admin, [str(number).ljust(254, "x") for number in range(30_000)])
+    apply_largest_plan(admin, [f"person.{number}@ict.example.org" for number in range(MOST_STAFF)])
