@@ -40,11 +40,18 @@ pub data Plan is Json {
   shortages: List<ProductShortage>,
 }
 
-// Returns the seats that the plan takes and frees, for each product in which any moves.
-pub fn Plan.moved_seats(self) -> Map<Text, SeatChanges> {
-  Map
-    .of(@products, listed => (listed.product, listed.seat_changes()))
-    .filter((_, seats) => not seats.is_empty())
+// Whether the plan takes and frees just these seats. `moved` has each product in which any moves.
+// A plan may have millions, so this copies only one product's at a time.
+pub fn Plan.moves_just(self, moved: Map<Text, SeatChanges>) -> Bool {
+  var matched = Set<Text>()
+  for listed in @products {
+    seats = listed.seat_changes()
+    if seats.is_empty() { continue }
+    if moved.get(listed.product) != seats { return false }
+    matched.add(listed.product)
+  }
+
+  matched.size == moved.size
 }
 
 // Builds a plan one product at a time, so that only one license has to be in memory.

@@ -15,13 +15,19 @@ import ./refusals
 // A whole directory is far larger than any other request.
 const options = http.Options { caller_kinds: access.syncer_kinds, max_body: 16 << 20 }
 
+// A sync holds all that its dry reconcile did, and also the seats that it has moved. With twice the
+// room, it can apply any plan that a dry reconcile could list.
+const reconcile_memory = 1 << 30
+const reconcile_options = http.Options { memory: reconcile_memory }
+const sync_options = http.Options { memory: 2 * reconcile_memory }
+
 pub fn add_routes(edit router: http.Router<Text>) {
   router.with(options, group => {
     // It's a POST for the sake of its body. As a query, it runs in a transaction that can't write.
-    group.query("POST /reconcile", dry_reconcile)
+    group.with(reconcile_options, inner => inner.query("POST /reconcile", dry_reconcile))
 
     // A repeat can't apply anything twice, since the plan that it names is out of date by then.
-    group.change("POST /sync", apply_sync, key: :ignored)
+    group.with(sync_options, inner => inner.change("POST /sync", apply_sync, key: :ignored))
   })
 }
 
@@ -117,7 +123,7 @@ fn save(edit tx: Tx, plan: Plan) {
 
   // This finds the products for itself, so the check also covers any that the plan left out.
   moved = license_store.change_coverage(edit tx, members, reconcile.removed_by(plan.directory))
-  if moved != plan.moved_seats() {
+  if not plan.moves_just(moved) {
     panic("a sync takes and frees the seats that its plan lists")
   }
 
