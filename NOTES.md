@@ -1,9 +1,11 @@
 # Notes
 
 ## Open questions
-- **What does a directory sync own?** The spec doesn't say. Here a sync sends the whole directory, and owns each person and group that it has listed. Once it stops listing one, that one is removed, with its grants. People and groups that were added by hand, and never listed, are left alone.
-- **May the nightly script apply a sync by itself?** Here it may, after a dry reconcile of its own. So an export that was cut short removes whoever it left out, and a later sync brings back their memberships but not the removed people's and groups' grants.
+- **What does a directory sync own?** The spec doesn't say. Here a sync sends the whole directory, and owns each person and group that it has listed. Once it stops listing one, that one is removed, with its grants. People and groups that were added by hand, and never listed, are left alone. But listing one adopts it, so a sync key can remove anyone and any group, with their grants, in two syncs. The alternative is to refuse a sync that lists a name that was added by hand.
+- **May the nightly script apply a sync by itself?** Here it may, after a dry reconcile of its own. So an export that was cut short removes whoever it left out, and a later sync brings back their memberships but not the removed people's and groups' grants. An empty export frees every synced person's seat, and the grants have to be made again by hand. The alternative is to have the administrator apply any sync that revokes a grant.
 - **Is there one organization?** Here there is: a school or firm runs its own copy, and its staff don't sign in.
+- **How is an administrator removed?** Here none can be. One who has left, or whose password was stolen and changed, keeps full access even after another is added. The alternative is a route, or a setting, that removes the others.
+- **Should a long sync hold off changes by hand?** Here it doesn't. It starts again whenever one changes a product that it has yet to save, and after about ten tries gets 503 and saves nothing. The alternative is to make the administrator wait for it, which can take minutes.
 
 ## Rules that must always hold
 1. A product never has more seats assigned than were purchased.

@@ -167,9 +167,9 @@ pub fn change_coverage(
 }
 
 // Locks each product's license and saves the change to it, going by the memberships as they now are
-// in this transaction. Pass the products in order, so that two calls can't deadlock. Fails with 409
-// if one would be short of seats, which undoes the whole transaction. The result leaves out those
-// in which no seat moved.
+// in this transaction. Pass the products in order, so that two calls can't deadlock on these locks.
+// Fails with 409 if one would be short of seats, which undoes the whole transaction. The result
+// leaves out those in which no seat moved.
 pub fn update(edit tx: Tx, names: [Text], change: Change) -> Map<Text, SeatChanges> {
   // Each product gets this change, with rosters that this call has read, or else the call fails.
   claim before update_one(_, product, made, rosters) {

@@ -26,7 +26,7 @@ pub fn add_routes(edit router: http.Router<Text>) {
     // It's a POST for the sake of its body. As a query, it runs in a transaction that can't write.
     group.with(reconcile_options, inner => inner.query("POST /reconcile", dry_reconcile))
 
-    // A repeat can't apply anything twice, since the plan that it names is out of date by then.
+    // A repeat finds its plan out of date, unless all of the changes have since been undone.
     group.with(sync_options, inner => inner.change("POST /sync", apply_sync, key: :ignored))
   })
 }
