@@ -663,6 +663,7 @@ fn reconcile_like(admin: TestClient, expected: Model, listing: Listing) -> Reply
   expect plan.json_at("directory") == json.encode(changes.directory)
   expect plan.json_at("products") == json.encode(changes.products)
   expect plan.json_at("shortages") == json.encode(expected.shortages_for(listing))
+  expect plan.json_at("needs_administrator") == json.encode(expected.needs_administrator(listing))
   plan
 }
 

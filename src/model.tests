@@ -280,6 +280,18 @@ pub fn Model.shortages_for(self, listing: Listing) -> List<Shortage> {
   })
 }
 
+pub fn Model.needs_administrator(self, listing: Listing) -> List<Text> {
+  next = @after(:sync(listing))
+  removed = @people.difference(next.people).size
+  var reasons = List<Text>()
+  if @group_grants.any(((_, group)) => not next.groups.has(group)) {
+    reasons.push("group_grant_revoked")
+  }
+
+  if removed > 1 and removed > @synced_people.size / 10 { reasons.push("many_people_removed") }
+  reasons
+}
+
 // ## Applying a plan
 
 pub type Outcome = applied | stale_plan | not_enough_seats

@@ -32,12 +32,16 @@ fn ProductChanges.seat_changes(self) -> SeatChanges {
 
 pub data ProductShortage is Json { product: Text, needed: Int, purchased: Int }
 
+// What a plan may do that's too costly to undo for a key to be trusted with it.
+pub type Risk = group_grant_revoked | many_people_removed
+
 // `products` has only those that change. A plan with any shortage can't be applied.
 pub data Plan is Json {
   id: Text,
   directory: DirectoryChanges,
   products: List<ProductChanges>,
   shortages: List<ProductShortage>,
+  needs_administrator: List<Risk>,
 }
 
 // Whether the plan takes and frees just these seats. `moved` has each product in which any moves.
@@ -59,6 +63,7 @@ pub type Planner {
   directory: DirectoryChanges,
   rosters: Rosters,
   removed: Grantees,
+  synced_people: Size,  // how many had the source `sync` beforehand
   products: List<ProductChanges> = [],
   shortages: List<ProductShortage> = [],
 }
@@ -78,7 +83,12 @@ pub fn Planner.new(current: Directory, exported: Export) -> Planner {
 
   next = current.after_sync(exported)
   changes = current.changes_to(next)
-  Planner { removed: removed_by(changes), directory: changes, rosters: next.rosters }
+  Planner {
+    removed: removed_by(changes),
+    synced_people: current.people.count((_, source) => source == :sync),
+    directory: changes,
+    rosters: next.rosters,
+  }
 }
 
 pub fn removed_by(changes: DirectoryChanges) -> Grantees {
@@ -288,15 +298,34 @@ fn reasons_of(person: Str, reasons: Reasons) -> List<Reason> {
   reasons.get(person) else panic("the stored seats agree with the stored grants and memberships")
 }
 
+fn Planner.risks(self) -> List<Risk> {
+  var risks = List<Risk>()
+  if @products.any(listed => not listed.revoked_from_groups.is_empty()) {
+    risks.push(:group_grant_revoked)
+  }
+
+  leavers = @directory.people.removed.size
+  if leavers >= 2 and 10 * leavers > @synced_people { risks.push(:many_people_removed) }
+  risks
+}
+
 // The id is a hash of the changes, so a dry reconcile needn't save anything for a sync to tell that
-// it would make the same ones. It leaves out the shortages, which buying seats can mend.
+// it would make the same ones. It leaves out the shortages, which buying seats can mend, and the
+// risks, which are judged again when it's applied.
 pub fn Planner.finish(take self) -> Plan {
   claim result.directory == old @directory
   claim result.products == old @products and result.shortages == old @shortages
   claim result.id == codec.hex(sha256.sha256(text_of(result.directory, result.products)))
 
   id = codec.hex(sha256.sha256(text_of(@directory, @products)))
-  Plan { id, directory: @directory, products: @products, shortages: @shortages }
+  needs_administrator = @risks()
+  Plan {
+    id,
+    directory: @directory,
+    products: @products,
+    shortages: @shortages,
+    needs_administrator,
+  }
 }
 
 fn text_of(directory: DirectoryChanges, products: List<ProductChanges>) -> Text {
