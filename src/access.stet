@@ -14,15 +14,16 @@ pub type Admin = http.Staff<Text>
 
 // An administrator, or the script with a sync key. A key only gets as far as a route whose options
 // have `syncer_kinds`.
-pub check Syncer {}
+pub check Syncer { pub readonly is_administrator: Bool }
 
 pub const syncer_kinds: [auth.Kind] = ["_", "device"]
 
 pub Syncer is verbs.Caller<Text> {
   checks = ["administrator or sync key"]
   fn admit(take by: http.SignedIn<Text>, _: (), edit _: verbs.NoDatabase) -> Syncer {
-    if by.role < admin_role and api_keys_sql.caller_key_id(by) is none { fail error.forbidden() }
-    Syncer {}
+    is_administrator = by.role >= admin_role
+    if not is_administrator and api_keys_sql.caller_key_id(by) is none { fail error.forbidden() }
+    Syncer { is_administrator }
   }
 }
 

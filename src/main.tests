@@ -570,6 +570,126 @@ test "a stranger can't tell that there are any people, groups, products or keys"
   )
 }
 
+// ## Plans that need an administrator
+
+fn staff(first: Int, last: Int) -> List<Text> {
+  List.filled_by(last - first + 1, at => "p{first + at}")
+}
+
+fn export_of(people: List<Text>, group: Text = "art", members: List<Text> = staff(1, 5)) -> Text {
+  json.encode(SentDirectory { people, groups: Map.of_pairs([(group, members)]) })
+}
+
+const empty_export: Str = `{"people":[],"groups":{}}`
+
+// Gives the scene the administrator and a key. All 7 seats of cad are held, by art, p19 and p20.
+fn with_synced_staff(scene: fn(TestClient, TestClient)) {
+  with_server(admin => {
+    script = script_with(add_key(admin))
+    _ = run_sync(script, export_of(staff(1, 20)))
+    add_product(admin, "cad", 7)
+    for grantee in ["groups/art", "people/p19", "people/p20"] {
+      expect admin.put("/products/cad/{grantee}", "").status() == 204
+    }
+
+    expect holders(admin, "cad").size == 7
+    scene(admin, script)
+  })
+}
+
+// Expects the key to be refused with nothing changed, and returns the message.
+fn held_back(script: TestClient, plan: Reply, directory: Str) -> Text {
+  before = stored_rows()
+  refused = apply(script, plan, directory)
+  expect refused.status() == 403 and refused.text_at("code") == "needs_administrator"
+  expect stored_rows() == before
+  refused.text_at("error")
+}
+
+test "an empty export waits for an administrator, who applies the key's plan" {
+  with_synced_staff((admin, script) => {
+    plan = script.post("/reconcile", empty_export)
+    expect plan.int_at("products.0.freed.size") == 7
+    expect plan.json_at("needs_administrator") == `["group_grant_revoked","many_people_removed"]`
+    expect admin.post("/reconcile", empty_export).body == plan.body
+    expect held_back(script, plan, empty_export)
+      == "Only an administrator can apply this plan, since it removes a group to which a product "
+        + "is granted, and more than a tenth of the synced people."
+
+    applied = apply(admin, plan, empty_export)
+    expect applied.status() == 200 and applied.body == plan.body
+    expect listed(admin, "/people", "name").is_empty() and holders(admin, "cad").is_empty()
+  })
+}
+
+test "a key can't rename a group until its grants are revoked" {
+  with_synced_staff((admin, script) => {
+    renamed = export_of(staff(1, 20), "arts")
+    plan = script.post("/reconcile", renamed)
+    expect plan.json_at("needs_administrator") == `["group_grant_revoked"]`
+    expect held_back(script, plan, renamed).ends_with("a group to which a product is granted.")
+
+    expect admin.delete("/products/cad/groups/art").status() == 204
+    stale = apply(script, plan, renamed)
+    expect stale.status() == 409 and stale.text_at("code") == "stale_plan"
+    expect run_sync(script, renamed).json_at("needs_administrator") == "[]"
+    expect holders(admin, "cad") == ["p19", "p20"]
+  })
+}
+
+test "a key may remove a tenth of the synced people, however many others there are" {
+  with_synced_staff((admin, script) => {
+    for number in 0..100 { add_people(admin, ["temp{number}"]) }
+    three_leave = export_of(staff(1, 17) + staff(21, 60))
+    plan = script.post("/reconcile", three_leave)
+    expect plan.json_at("needs_administrator") == `["many_people_removed"]`
+    expect held_back(script, plan, three_leave)
+      .ends_with("removes more than a tenth of the synced people.")
+
+    plan_for_two = run_sync(script, export_of(staff(1, 18)))
+    expect plan_for_two.json_at("needs_administrator") == "[]"
+    expect plan_for_two.json_at("products.0.revoked_from_people") == `["p19","p20"]`
+    expect holders(admin, "cad") == staff(1, 5)
+  })
+}
+
+test "a key is told that a plan is stale or short before that it needs an administrator" {
+  with_synced_staff((admin, script) => {
+    directory = export_of(staff(1, 15) + staff(19, 20), members: staff(1, 6))
+    plan = script.post("/reconcile", directory)
+    expect plan.int_at("shortages.size") == 1
+    expect plan.json_at("needs_administrator") == `["many_people_removed"]`
+    expect apply(script, plan, empty_export).text_at("code") == "stale_plan"
+    short = apply(script, plan, directory)
+    expect short.status() == 409 and short.text_at("code") == "not_enough_seats"
+
+    expect buy(admin, "cad", 1).status() == 204
+    _ = held_back(script, plan, directory)
+    expect apply(admin, plan, directory).status() == 200
+    expect holders(admin, "cad").size == 8
+  })
+}
+
+test "a key may remove one person of a few, and a group that has no grant" {
+  with_server(admin => {
+    script = script_with(add_key(admin))
+    _ = run_sync(script, export_of(staff(1, 3), members: []))
+    _ = run_sync(script, `{"people":["p1","p2"],"groups":{}}`)
+    _ = held_back(script, script.post("/reconcile", empty_export), empty_export)
+  })
+}
+
+test "a plan is judged by the people who are there when it's applied" {
+  with_synced_staff((admin, script) => {
+    plan = script.post("/reconcile", export_of(staff(1, 18)))
+    expect plan.json_at("needs_administrator") == "[]"
+
+    // These are the same changes, and so have the same id, but now remove 2 of 19.
+    expect admin.delete("/people/p18").status() == 204
+    _ = held_back(script, plan, export_of(staff(1, 17)))
+  })
+}
+
 // ## Races and faults
 
 test "when several people are given the last seat at once, one gets it" {
@@ -619,6 +739,26 @@ test "someone who leaves both of their groups at once loses their seat" {
     })
 
     expect statuses == [204, 204] and holders(admin, "cad").is_empty()
+  })
+}
+
+test "a key's sync never revokes a grant that's made as it removes the group" {
+  with_server(admin => {
+    script = script_with(add_key(admin))
+    _ = run_sync(script, export_of([], members: []))
+    add_product(admin, "cad", 1)
+    plan = script.post("/reconcile", empty_export)
+    statuses = simulate(only: [], () => tasks.map_index(2, at => {
+      if at == 0 {
+        apply(script, plan, empty_export).status()
+      } else {
+        grant(admin, "cad", "art").status()
+      }
+    }))
+
+    granted = admin.get("/products/cad").json_at("groups")
+    expect (statuses == [200, 404] and granted == "[]")
+      or (statuses == [409, 204] and granted == `["art"]`)
   })
 }
 
@@ -682,6 +822,8 @@ fn send(admin: TestClient, action: Action, before: Model) -> Reply {
     :buy(product) => buy(admin, product.name, 1)
     :retire(product) => retire(admin, product.name, 1)
     :sync(listing) => apply(admin, reconcile_like(admin, before, listing), body_of(listing))
+    :sync_by_key(listing) =>
+      apply(script_with(add_key(admin)), reconcile_like(admin, before, listing), body_of(listing))
   }
 }
 

@@ -24,6 +24,7 @@ pub type Action =
   | buy(Product)
   | retire(Product)
   | sync(Listing)
+  | sync_by_key(Listing)
 
 // Every action but a sync.
 pub fn changes_by_hand() -> List<Action> {
@@ -81,13 +82,14 @@ pub fn Model.act(edit self, action: Action) -> Int {
     :join(group, person) | :leave(group, person) =>
       found(@groups.has(group) and @people.has(person))
     :buy(_) | :retire(_) => 204
-    :sync(_) => 200
+    :sync(_) | :sync_by_key(_) => 200
   }
 
   if status >= 400 { return status }
 
   next = @after(action)
   if Product.all.any(product => next.is_short_of(product)) { return 409 }
+  if action is :sync_by_key(listing) and not @needs_administrator(listing).is_empty() { return 403 }
   self = next
   status
 }
@@ -115,7 +117,7 @@ pub fn Model.after(self, action: Action) -> Model {
     :revoke_person(product, person) => next.person_grants.swap_remove((product, person))
     :buy(product) => next.purchased[Int(product)] += 1
     :retire(product) => next.purchased[Int(product)] -= 1
-    :sync(listing) => {
+    :sync(listing) | :sync_by_key(listing) => {
       next.people = @people.difference(@synced_people).union(listing.people)
       next.groups = @groups.difference(@synced_groups).union(listing.groups)
       next.synced_people = listing.people

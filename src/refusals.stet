@@ -1,9 +1,10 @@
-// The refusals that name a product or a person, and the reply that every failure gets.
+// The refusals whose messages have values in them, and the reply that every failure gets.
 import error
 import json
 import server/http
 import ./directory { UnlistedMember }
 import ./license { Shortage }
+import ./reconcile { Risk }
 
 pub fn not_enough_seats(product: Str, shortage: Shortage) -> error.Error {
   error.with_sentence(
@@ -18,6 +19,19 @@ pub fn unlisted_member(member: UnlistedMember) -> error.Error {
     error.new(400, code: "unlisted_member"),
     `The group {group} has {person}, who isn't among the directory's people.`,
     [("group", member.group), ("person", member.person)],
+  )
+}
+
+table harm_of(risk: Risk) -> Str {
+  :group_grant_revoked => "a group to which a product is granted"
+  :many_people_removed => "more than a tenth of the synced people"
+}
+
+pub fn needs_administrator(risks: [Risk]) -> error.Error {
+  error.with_sentence(
+    error.new(403, code: "needs_administrator"),
+    `Only an administrator can apply this plan, since it removes {removed}.`,
+    [("removed", risks.map(harm_of).join(", and "))],
   )
 }
 

@@ -41,7 +41,7 @@ fn dry_reconcile(_: Syncer, edit tx: Tx, exported: Export) -> Plan {
 // The id of the plan that a dry reconcile gave for the same directory.
 data Approved is http.Query { plan: Text }
 
-fn apply_sync(_: Syncer, edit tx: Tx, approved: Approved, exported: Export) -> http.Response {
+fn apply_sync(caller: Syncer, edit tx: Tx, approved: Approved, exported: Export) -> http.Response {
   // It saves only what a dry reconcile would list now, and only if that's the plan that was
   // approved.
   claim never uses Db.write except [save]
@@ -53,9 +53,13 @@ fn apply_sync(_: Syncer, edit tx: Tx, approved: Approved, exported: Export) -> h
       and save never called
   }
 
-  // It turns down no approved plan that fits, and fails unless all of it was saved.
+  // It turns down no approved plan that fits and that the caller may apply, and fails unless all of
+  // it was saved.
   claim after plan_for returned fresh {
-    fresh.id != approved.plan or not fresh.shortages.is_empty() or save called
+    fresh.id != approved.plan
+      or not fresh.shortages.is_empty()
+      or not (caller.is_administrator or fresh.needs_administrator.is_empty())
+      or save called
   }
 
   claim if succeeds { save returned _ }
@@ -73,6 +77,10 @@ fn apply_sync(_: Syncer, edit tx: Tx, approved: Approved, exported: Export) -> h
       needed: first.needed,
       purchased: first.purchased,
     })
+  }
+
+  if not caller.is_administrator and not plan.needs_administrator.is_empty() {
+    fail refusals.needs_administrator(plan.needs_administrator)
   }
 
   save(edit tx, plan)
