@@ -13,6 +13,7 @@ import server/members
 import server/session
 import server/session_sql
 import ./access
+import ./admins
 import ./database
 import ./directory_store
 import ./groups
@@ -69,6 +70,7 @@ fn add_routes(edit router: http.Router<Text>) {
     sync.add_routes(edit group)
   })
 
+  admins.add_routes(edit router)
   sessions.add_routes(edit router)
   sync_keys.add_routes(edit router)
   router.health("/healthz", () => true)

@@ -5,7 +5,7 @@ import keys { FakeKeys }
 import tasks
 import server/access_test { Customer }
 import server/db { Schema }
-import server/scenarios { Reply, TestClient, anonymous, as_user, becomes_true }
+import server/scenarios { Reply, TestClient, anonymous, as_user, becomes_true, start }
 import server/test_db
 import server/two_worlds
 import ./model { Action, Group, Listing, Model, Outcome, Person, Product }
@@ -44,8 +44,8 @@ fn broken_rules() -> List<List<Text?>> {
     """)
 }
 
-fn log_in(typed: Str) -> Reply {
-  anonymous().post("/login", json.object().put("name", "root").put("password", typed).finish())
+fn log_in(typed: Str, name: Str = "root") -> Reply {
+  anonymous().post("/login", json.object().put("name", name).put("password", typed).finish())
 }
 
 fn add(client: TestClient, path: Str, name: Str) -> Reply {
@@ -568,6 +568,26 @@ test "a stranger can't tell that there are any people, groups, products or keys"
       })
     },
   )
+}
+
+// ## Administrators
+
+fn password_of(name: Str) -> Text { "the password of {name}" }
+
+// Restarts the server with this ADMIN_NAME, and returns a client who is signed in under it.
+fn add_admin(name: Str) -> TestClient {
+  start(["ADMIN_NAME={name}", "ADMIN_PASSWORD={password_of(name)}"])
+  as_user(name).with_login(log_in(password_of(name), name))
+}
+
+test "administrators are listed in the order that they were added, and only to each other" {
+  with_server(root => {
+    for name in ["second", "Zoe", "ann@example.org", "bo"] { _ = add_admin(name) }
+    expect root.get("/admins").json_at("items.0") == `{"name":"root"}`
+    expect listed(root, "/admins", "name") == ["root", "second", "Zoe", "ann@example.org", "bo"]
+    expect script_with(add_key(root)).get("/admins").status() == 401
+    expect anonymous().get("/admins").status() == 401
+  })
 }
 
 // ## Plans that need an administrator
