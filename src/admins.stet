@@ -1,15 +1,56 @@
 // The routes for the administrators, who are the only accounts that there are.
+import error
 import json { Json }
-import server/http
+import server/account { Password }
+import server/db { Tx }
+import server/http { Request }
+import server/members
 import server/members_sql
 import server/verbs { Verbs }
-import ./access { Admin }
+import ./access { Admin, accounts }
 
-pub fn add_routes(edit router: http.Router<Text>) { router.read("GET /admins", list_admins) }
+pub fn add_routes(edit router: http.Router<Text>) {
+  router.read("GET /admins", list_admins)
+  router.with(members.slow, group => group.write("POST /admins/removals", remove_admin))
+}
 
 data ListedAdmin is Json { name: Text }
 data AdminList is Json { items: List<ListedAdmin> }
 
 fn list_admins(_: Admin) -> AdminList {
   AdminList { items: members_sql.list().items.map(admin => ListedAdmin { name: admin.name }) }
+}
+
+// `password` is the caller's, so that a stolen session alone can't shut out the others.
+data Removal is Json { name: Text, password: Password }
+
+fn remove_admin(admin: Admin, request: Request, removal: Removal) {
+  members.confirm_caller(request, http.caller_of_staff(admin), removal.password, accounts)
+
+  // Postgres would reject a name that has a NUL, instead of finding nobody.
+  if removal.name.has(0) { fail unknown_admin() }
+  leaver = members_sql.by_name(removal.name) else fail unknown_admin()
+  db.transaction(tx => remove_other(edit tx, admin.id, leaver.id))
+}
+
+fn unknown_admin() -> error.Error {
+  error.new(404, "No administrator has that name.", code: "unknown_admin")
+}
+
+// Someone always remains, since the caller does. The transaction reads the caller's account, so of
+// two who remove each other at once, one starts again and finds that theirs is gone.
+fn remove_other(edit tx: Tx, caller_id: Text, leaver_id: Text) {
+  if leaver_id == caller_id {
+    fail error.conflict("Only another administrator can remove you.", code: "own_account")
+  }
+
+  if not has_account(edit tx, caller_id) { fail error.new(401, "sign in to do this") }
+  if not has_account(edit tx, leaver_id) { fail unknown_admin() }
+
+  // `as_staff` wouldn't cover someone whose role is the caller's own.
+  members.remove_account(edit tx, leaver_id, members.allowed_by_app(), accounts)
+}
+
+fn has_account(edit tx: Tx, id: Str) -> Bool {
+  tx.one<Text>("select id from {members_sql.member_names()} where id = {id}") is not none
 }

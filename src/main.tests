@@ -5,7 +5,7 @@ import keys { FakeKeys }
 import tasks
 import server/access_test { Customer }
 import server/db { Schema }
-import server/scenarios { Reply, TestClient, anonymous, as_user, becomes_true, start }
+import server/scenarios { Reply, TestClient, anonymous, as_user, becomes_true, start, wait }
 import server/test_db
 import server/two_worlds
 import ./model { Action, Group, Listing, Model, Outcome, Person, Product }
@@ -587,6 +587,110 @@ test "administrators are listed in the order that they were added, and only to e
     expect listed(root, "/admins", "name") == ["root", "second", "Zoe", "ann@example.org", "bo"]
     expect script_with(add_key(root)).get("/admins").status() == 401
     expect anonymous().get("/admins").status() == 401
+  })
+}
+
+fn remove_admin(client: TestClient, name: Str, typed: Str) -> Reply {
+  client.post("/admins/removals", json.object().put("name", name).put("password", typed).finish())
+}
+
+test "an administrator removes another, with their own password" {
+  with_server(root => {
+    (second, its_password) = (add_admin("second"), password_of("second"))
+    for name in ["root", "second", "nobody"] {
+      guessed = remove_admin(second, name, password)
+      expect guessed.status() == 403 and guessed.text_at("code") == "bad_password"
+    }
+
+    expect remove_admin(second, "nobody", its_password).status() == 404
+    own = remove_admin(second, "second", its_password)
+    expect own.status() == 409 and own.text_at("code") == "own_account"
+    expect remove_admin(script_with(add_key(root)), "second", password).status() == 401
+    expect remove_admin(anonymous(), "second", password).status() == 401
+    expect listed(root, "/admins", "name") == ["root", "second"]
+
+    expect remove_admin(second, "root", its_password).status() == 204
+    expect listed(second, "/admins", "name") == ["second"]
+    expect remove_admin(second, "root", its_password).status() == 404
+  })
+}
+
+test "a removed administrator is shut out for good, and their keys and grants stay" {
+  with_server(root => {
+    set_up_school(root)
+    (key, spare) = (add_key(root), as_user("spare").with_login(log_in(password)))
+    second = add_admin("second")
+    before = stored_rows()
+    expect remove_admin(second, "root", password_of("second")).status() == 204
+    expect stored_rows() == before
+
+    for session in [root, spare] {
+      expect session.get("/products").status() == 401 and add_key(session).status() == 401
+      expect session.post("/reconcile", cy_replaces_bo).status() == 401
+      expect change_password(session, "a newer secret").status() == 401
+      expect remove_admin(session, "second", password).status() == 401
+    }
+
+    expect log_in(password).status() == 401
+    for name in ["root", "ROOT", " root "] {
+      start(["ADMIN_NAME={name}", "ADMIN_PASSWORD={password}"])
+      expect log_in(password, name).status() == 401 and root.get("/products").status() == 401
+      expect listed(second, "/admins", "name") == ["second"]
+    }
+
+    script = script_with(key)
+    _ = run_sync(script, cy_replaces_bo)
+    expect script.get("/admins").status() == 401
+    expect remove_admin(script, "second", password).status() == 401
+
+    expect listed(second, "/keys", "id") == [key.text_at("id")]
+    expect second.delete("/keys/{key.text_at("id")}").status() == 204
+    expect script.post("/reconcile", cy_replaces_bo).status() == 401
+  })
+}
+
+test "a name finds an administrator to remove exactly if it does at login" {
+  (name, typed) = each(
+    ("Zoë", "zOË"),
+    ("Zoë", "Zoe\u{308}"),
+    ("Zoë", "Zoe"),
+    ("ann@example.org", "Ann@Example.org"),
+    ("ann lee", " ann lee\n"),
+    ("ann lee", "ann  lee"),
+    ("ann", "ann\u{0}"),
+    ("ann", "a%"),
+    ("ann", ""),
+    ("ann", "n".repeat(5000)),
+  )
+  with_server(root => {
+    other = add_admin(name)
+    is_match = log_in(password_of(name), typed).status() == 200
+    expect remove_admin(other, typed, password_of(name)).status()
+      == if is_match { 409 } else { 404 }
+    expect remove_admin(root, typed, password).status() == if is_match { 204 } else { 404 }
+  })
+}
+
+// Returns how many wrong passwords are judged in five minutes of trying.
+fn guesses_allowed(guess: fn() -> Reply) -> Int {
+  deadline = Clock.now() + 5m
+  var judged = 0
+  while Clock.now() < deadline {
+    status = guess().status()
+    expect status == 403 or status == 429
+    if status == 403 { judged += 1 }
+    wait(1s)
+  }
+
+  judged
+}
+
+test "guesses at a removal's password are slowed as those at a new key's are" {
+  with_server(root => {
+    second = add_admin("second")
+    at_keys = guesses_allowed(() => add_key(root, "a wrong guess"))
+    at_removals = guesses_allowed(() => remove_admin(second, "root", "a wrong guess"))
+    expect at_removals == at_keys and at_removals < 30
   })
 }
 
