@@ -901,6 +901,50 @@ test "a sync is saved whole or not at all, whatever fails" {
   })
 }
 
+// Each of these administrators asks to remove the next, and the last asks to remove the first.
+fn remove_in_a_ring(names: [Str]) {
+  with_server(root => {
+    clients = names.map(add_admin)
+    expect remove_admin(clients[0], "root", password_of(names[0])).status() == 204
+    expect root.get("/admins").status() == 401
+
+    statuses = simulate(only: [], () => tasks.map_index(names.size, at => {
+      remove_admin(clients[at], names[(at + 1) % names.size], password_of(names[at])).status()
+    }))
+
+    expect statuses.has(204) and statuses.has(401) and statuses.all(status => status is 204 | 401)
+    for at, status in statuses {
+      next = (at + 1) % names.size
+      expected = if status == 204 { 401 } else { 200 }
+      expect log_in(password_of(names[next]), names[next]).status() == expected
+      expect clients[next].get("/admins").status() == expected
+    }
+  })
+}
+
+test "when administrators remove each other at once, one remains" {
+  set_time_limit(5m)
+  remove_in_a_ring(["ann", "bo", "cy"][..each(2, 3)])
+}
+
+test "logging in or changing the password as one is removed keeps no access" {
+  set_time_limit(5m)
+  is_login = each(true, false)
+  with_server(root => {
+    second = add_admin("second")
+    replies = simulate(only: [], () => tasks.map_index(2, at => {
+      if at == 0 { return remove_admin(second, "root", password_of("second")) }
+      if is_login { log_in(password) } else { change_password(root, "a newer secret") }
+    }))
+
+    expect replies[0].status() == 204 and listed(second, "/admins", "name") == ["second"]
+    expect log_in(password).status() == 401 and log_in("a newer secret").status() == 401
+    if replies[1].status() == 200 {
+      expect as_user("late").with_login(replies[1]).get("/products").status() == 401
+    }
+  })
+}
+
 // ## Against the model
 
 data SentDirectory is Json { people: List<Text>, groups: Map<Text, List<Text>> }

@@ -44,9 +44,9 @@ class Client:
 
 
 @contextlib.contextmanager
-def server(port):
-    """Runs one copy of the program, and yields a client who is its administrator."""
-    settings = {"PORT": str(port), "ADMIN_NAME": "root", "ADMIN_PASSWORD": PASSWORD}
+def server(port, name="root"):
+    """Runs one copy of the program, and yields a client who is the administrator of that name."""
+    settings = {"PORT": str(port), "ADMIN_NAME": name, "ADMIN_PASSWORD": PASSWORD}
     process = subprocess.Popen([os.environ["PROGRAM"]], env=os.environ | settings)
     try:
         for _ in range(600):
@@ -55,7 +55,7 @@ def server(port):
                 if urllib.request.urlopen(f"http://127.0.0.1:{port}/healthz").status == 200:
                     break
             time.sleep(0.1)
-        login = Client(port).ok("POST", "/login", {"name": "root", "password": PASSWORD})
+        login = Client(port).ok("POST", "/login", {"name": name, "password": PASSWORD})
         yield Client(port, login["token"])
     finally:
         process.terminate()
