@@ -9,9 +9,12 @@ import server/members_sql
 import server/verbs { Verbs }
 import ./access { Admin, accounts }
 
+// A removal waits for the leaver's changes that are under way, so it has to outlast the longest.
+pub const removal_options = http.Options { ..members.slow, time_limit: 12m }
+
 pub fn add_routes(edit router: http.Router<Text>) {
   router.read("GET /admins", list_admins)
-  router.with(members.slow, group => group.write("POST /admins/removals", remove_admin))
+  router.with(removal_options, group => group.write("POST /admins/removals", remove_admin))
 }
 
 data ListedAdmin is Json { name: Text }
