@@ -21,6 +21,8 @@ pub const syncer_kinds: [auth.Kind] = ["_", "device"]
 pub Syncer is verbs.Caller<Text> {
   checks = ["administrator or sync key"]
   fn admit(take by: http.SignedIn<Text>, _: (), edit _: verbs.NoDatabase) -> Syncer {
+    claim if succeeds { result.is_administrator == (by.role >= admin_role) }
+
     is_administrator = by.role >= admin_role
     if not is_administrator and api_keys_sql.caller_key_id(by) is none { fail error.forbidden() }
     Syncer { is_administrator }

@@ -28,6 +28,14 @@ fn list_admins(_: Admin) -> AdminList {
 data Removal is Json { name: Text, password: Password }
 
 fn remove_admin(admin: Admin, request: Request, removal: Removal) {
+  // It takes the caller's own password, and removes nobody but the one who was named.
+  claim before remove_other(_, caller_id, leaver_id) {
+    caller_id == admin.id
+      and members.confirm_caller(_, _, removal.password) returned _
+      and last members_sql.by_name(removal.name) returned some(named)
+      and named.id == leaver_id
+  }
+
   members.confirm_caller(request, http.caller_of_staff(admin), removal.password, accounts)
 
   // Postgres would reject a name that has a NUL, instead of finding nobody.
@@ -43,6 +51,12 @@ fn unknown_admin() -> error.Error {
 // Someone always remains, since the caller does. The transaction reads the caller's account, so of
 // two who remove each other at once, one starts again and finds that theirs is gone.
 fn remove_other(edit tx: Tx, caller_id: Text, leaver_id: Text) {
+  claim before members.remove_account(_, id, _, _) {
+    id == leaver_id and id != caller_id and has_account(_, caller_id) returned true
+  }
+
+  claim if succeeds { members.remove_account returned _ }
+
   if leaver_id == caller_id {
     fail error.conflict("Only another administrator can remove you.", code: "own_account")
   }

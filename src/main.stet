@@ -32,6 +32,9 @@ claim never uses directory_store.remove_members except [license_store.change_cov
 // Purchases, grants and seats are only saved by way of `License.apply`.
 claim never uses db_group.update except [license_store.update]
 
+// An account is only removed by another administrator, who remains.
+claim never uses members.remove_account except [admins.remove_other]
+
 // Of the program's own code, only these write to the database. One that's added here mustn't touch
 // a membership, a grant, a purchase or a seat.
 claim never uses Db.write except [

@@ -44,6 +44,14 @@ pub data Plan is Json {
   needs_administrator: List<Risk>,
 }
 
+pub spec fn Plan.revokes_group_grant(self) -> Bool {
+  any listed in @products { listed.revoked_from_groups.size > 0 }
+}
+
+pub spec fn Plan.removes_many_of(self, synced_people: Int) -> Bool {
+  @directory.people.removed.size > max(1, synced_people / 10)
+}
+
 // Whether the plan takes and frees just these seats. `moved` has each product in which any moves.
 // A plan may have millions, so this copies only one product's at a time.
 pub fn Plan.moves_just(self, moved: Map<Text, SeatChanges>) -> Bool {
@@ -74,6 +82,10 @@ pub type Planner {
 
 pub fn Planner.new(current: Directory, exported: Export) -> Planner {
   claim if succeeds { result.products.is_empty() and result.shortages.is_empty() }
+  claim if succeeds {
+    result.synced_people == current.people.values().count(source => source == :sync)
+  }
+
   claim if succeeds { current.after_sync(exported) returns _ }
   claim if current.after_sync(exported) returns synced {
     succeeds
@@ -315,6 +327,9 @@ fn Planner.risks(self) -> List<Risk> {
 pub fn Planner.finish(take self) -> Plan {
   claim result.directory == old @directory
   claim result.products == old @products and result.shortages == old @shortages
+  claim result.needs_administrator
+    == (if result.revokes_group_grant() { [Risk.group_grant_revoked] } else { [] })
+      + (if result.removes_many_of(old @synced_people) { [Risk.many_people_removed] } else { [] })
   claim result.id == codec.hex(sha256.sha256(text_of(result.directory, result.products)))
 
   id = codec.hex(sha256.sha256(text_of(@directory, @products)))

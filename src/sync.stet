@@ -53,6 +53,12 @@ fn apply_sync(caller: Syncer, edit tx: Tx, approved: Approved, exported: Export)
       and save never called
   }
 
+  // A key never revokes a group's grant, or saves any other plan that needs an administrator.
+  claim before save(_, saved) {
+    caller.is_administrator
+      or (saved.needs_administrator.is_empty() and not saved.revokes_group_grant())
+  }
+
   // It turns down no approved plan that fits and that the caller may apply, and fails unless all of
   // it was saved.
   claim after plan_for returned fresh {
@@ -158,6 +164,13 @@ fn plan_for(edit tx: Tx, exported: Export) -> Plan {
   }
 
   claim if succeeds { last Planner.finish returned plan and plan == result }
+
+  // Whether it removes too many goes by the synced people who are stored now.
+  claim if succeeds {
+    last directory_store.load returned stored
+      and result.needs_administrator.has(:many_people_removed)
+        == result.removes_many_of(stored.people.values().count(source => source == :sync))
+  }
 
   current = directory_store.load(edit tx)
   var planner = Planner(current, exported) catch unlisted {
