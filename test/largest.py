@@ -5,7 +5,7 @@ import os
 import sys
 
 sys.dont_write_bytecode = True
-from service import server
+from service import PASSWORD, Client, server
 
 MAX_BODY = 16 << 20
 STAFF = 140_000
@@ -29,7 +29,12 @@ with server(int(os.environ["PORT"])) as admin:
     admin.ok("POST", "/people", {"name": "temp"})
     assert admin.call("PUT", "/groups/staff/members/temp")[1]["code"] == "not_enough_seats"
 
-    [changes] = admin.sync(directory(1000))["products"]
+    script = Client(admin.port, admin.ok("POST", "/keys", {"label": "nightly", "password": PASSWORD})["key"])
+    too_many_leave = directory(STAFF // 10 + 1)
+    plan = script.ok("POST", "/reconcile", too_many_leave)
+    assert script.call("POST", f"/sync?plan={plan['id']}", too_many_leave)[1]["code"] == "needs_administrator"
+
+    [changes] = script.sync(directory(1000))["products"]
     assert len(changes["taken"]) == len(changes["freed"]) == 1000
     assert admin.ok("GET", "/products/mail")["assigned"] == STAFF
 
