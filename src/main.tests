@@ -912,9 +912,13 @@ fn remove_in_a_ring(names: [Str]) {
       remove_admin(clients[at], names[(at + 1) % names.size], password_of(names[at])).status()
     }))
 
-    expect statuses.has(204) and statuses.has(401) and statuses.all(status => status is 204 | 401)
+    expect statuses.has(204) and not statuses.all(status => status == 204)
     for at, status in statuses {
       next = (at + 1) % names.size
+
+      // Only someone who was removed is refused. It's 403 if that came just before their password
+      // was checked.
+      expect statuses[next] == 204 or (status == 204 and statuses[next] is 401 | 403)
       expected = if status == 204 { 401 } else { 200 }
       expect log_in(password_of(names[next]), names[next]).status() == expected
       expect clients[next].get("/admins").status() == expected

@@ -20,7 +20,8 @@ def race(names):
     with server(port, names[0]) as first, server(port + 1, names[1]) as second:
         with ThreadPoolExecutor(2) as pool:
             statuses = list(pool.map(remove, [first, second], reversed(names)))
-        assert sorted(statuses) == [204, 401], statuses
+        # The loser gets 403 if they were removed just before their password was checked.
+        assert sorted(statuses) in ([204, 401], [204, 403]), statuses
 
         survivor = names[statuses.index(204)]
         for name, admin in zip(names, [first, second]):
