@@ -1,7 +1,7 @@
 # Notes
 
 ## Open questions
-- **Should a key's limit span several syncs?** Here each sync is judged alone, as the rule says. That stops a bad export, but not someone who has stolen a key. They can remove everyone, with their direct grants, a tenth at a time, or first add enough made-up people to make the real ones a tenth. The alternative is to limit how many people keys may remove in a day.
+None.
 
 ## Rules that must always hold
 1. A product never has more seats assigned than were purchased.
@@ -15,6 +15,9 @@
 9. No sync by a key removes two or more people who are more than a tenth of those whose source was `sync` before it.
 10. A removed administrator's password and sessions give no access.
 11. At least one administrator always remains, even when two remove each other at once.
+12. Replaying the history gives exactly today's purchased totals, grants and seats. At no entry are more seats assigned than purchased.
+13. Once shown, an entry never changes or goes, and no new one appears before it, whoever or whatever is removed.
+14. A sync's entries are exactly the seats and revoked grants that its plan listed.
 
 ## Other rules
 - One copy of the data serves one organization, and its staff don't sign in.
@@ -28,7 +31,14 @@
 - A sync replaces the members of each group that it lists, including any who were added by hand. Each member has to be among its `people`, or it gets 400. Repeats in a list are ignored.
 - A plan doesn't expire. It can be applied whenever the directory would make the same changes, as after buying the seats that it was short of.
 - Whether a plan needs an administrator is judged when it's applied, after `stale_plan` and `not_enough_seats`. It's no part of the plan's id.
+- Each sync is judged alone, so a stolen key can remove everyone a tenth at a time. The history shows what it revoked.
 - A long sync doesn't hold off changes by hand. It starts again whenever one changes a product that it has yet to save, and after about ten tries gets 503 and saves nothing.
 - Making a sync key takes the administrator's password. The key works until it's revoked, even after a new password or the removal of its maker.
 - Nobody can sign up. If the administrator's password is lost, start the server with a new ADMIN_NAME and ADMIN_PASSWORD. That adds another administrator, who can then remove the first.
 - Any administrator may remove any other, with their own password. A removed administrator's name can't be used again.
+- The history goes by name, so someone who is added under a leaver's name shares their entries, and the two count as one in usage.
+- A change's `at` is the database's time as it's saved, so a long sync comes after the changes by hand that were saved while it ran. If that clock goes back, each `at` is a microsecond after the last until it catches up.
+- Entries' ids are whole numbers that rise, and may have gaps.
+- An empty `product` or `person` is an unknown name, so it matches no entry.
+- In the history and its lookups, names are in the order of their bytes, whatever the database's collation.
+- A time is checked for its form (400), then the product (404), and then that the history had begun (409). Usage gets that 409 if its `from` is too early.
