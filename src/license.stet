@@ -43,7 +43,21 @@ pub data Shortage { needed: Int, purchased: Int }
 // The people who gained a seat, and those who lost one, in the order of their names.
 pub data SeatChanges { taken: List<Text>, freed: List<Text> }
 
-pub fn SeatChanges.is_empty(self) -> Bool { @taken.is_empty() and @freed.is_empty() }
+// The people and the groups that gained a grant, or that lost one, in the order of their names.
+pub data GrantChanges { groups: List<Text> = [], people: List<Text> = [] }
+
+// All that a change did to one license.
+pub data Difference {
+  bought: Int = 0,  // negative if seats were retired
+  revoked: GrantChanges = GrantChanges {},
+  granted: GrantChanges = GrantChanges {},
+  seats: SeatChanges = SeatChanges { taken: [], freed: [] },
+}
+
+pub fn Difference.is_empty(self) -> Bool { self == Difference {} }
+
+// A license's totals after a change, and what that change did.
+pub data Update { difference: Difference, purchased: Int, assigned: Int }
 
 pub fn License.purchased(self) -> i128 {
   // With the claim on `after`, this fixes the total that the limit is measured against.
@@ -139,7 +153,7 @@ pub fn License.after(self, change: Change, rosters: Rosters) -> License {
 }
 
 // Makes all of the change, or fails with a Shortage and makes none of it.
-pub fn License.apply(edit self, change: Change, rosters: Rosters) -> SeatChanges {
+pub fn License.apply(edit self, change: Change, rosters: Rosters) -> Difference {
   claim if succeeds { @seats.size <= @purchased() }
   claim if fails { identical(self, old self) }
 
@@ -148,17 +162,12 @@ pub fn License.apply(edit self, change: Change, rosters: Rosters) -> SeatChanges
   claim succeeds == (wanted.seats.size <= wanted.purchased())
   claim if succeeds { identical(self, wanted) }
 
-  // The result names everyone whose seat was taken or freed, and nobody else.
-  claim every person: Text {
-    if succeeds {
-      result.taken.has(person) == (@seats.has(person) and not (old @seats).has(person))
-        and result.freed.has(person) == ((old @seats).has(person) and not @seats.has(person))
-    }
-  }
+  // The result has every purchase, grant and seat that changed, and nothing else.
+  claim if succeeds { result.is_between(old self, self) }
 
   // Nobody loses a seat while one of their groups or their own grant still has the product.
   claim every person: Text {
-    if succeeds and result.freed.has(person) {
+    if succeeds and result.seats.freed.has(person) {
       not @person_grants.has(person) and every group, members in rosters {
         not (members.has(person) and @group_grants.has(group))
       }
@@ -167,19 +176,52 @@ pub fn License.apply(edit self, change: Change, rosters: Rosters) -> SeatChanges
 
   next = @after(change, rosters)
   if next.shortage() is some(shortage) { fail shortage }
-  changes = @seat_changes_to(next)
+  difference = @difference_to(next)
   self = next
-  changes
+  difference
+}
+
+pub spec fn Difference.is_between(self, before: License, after: License) -> Bool {
+  @bought == after.purchased() - before.purchased() and every name: Text {
+    @seats.taken.has(name) == (after.seats.has(name) and not before.seats.has(name))
+      and @seats.freed.has(name) == (before.seats.has(name) and not after.seats.has(name))
+      and @granted.people.has(name)
+        == (after.person_grants.has(name) and not before.person_grants.has(name))
+      and @revoked.people.has(name)
+        == (before.person_grants.has(name) and not after.person_grants.has(name))
+      and @granted.groups.has(name)
+        == (after.group_grants.has(name) and not before.group_grants.has(name))
+      and @revoked.groups.has(name)
+        == (before.group_grants.has(name) and not after.group_grants.has(name))
+  }
+}
+
+fn License.difference_to(self, next: License) -> Difference {
+  claim result.is_between(self, next)
+
+  Difference {
+    bought: Int(next.purchased() - @purchased()),
+    revoked: @grants_not_in(next),
+    granted: next.grants_not_in(self),
+    seats: @seat_changes_to(next),
+  }
 }
 
 pub fn License.seat_changes_to(self, next: License) -> SeatChanges {
-  SeatChanges { taken: next.holders_not_in(self), freed: @holders_not_in(next) }
+  SeatChanges { taken: names_not_in(next.seats, @seats), freed: names_not_in(@seats, next.seats) }
 }
 
-fn License.holders_not_in(self, other: License) -> List<Text> {
-  claim every person: Text {
-    result.has(person) == (@seats.has(person) and not other.seats.has(person))
+fn License.grants_not_in(self, other: License) -> GrantChanges {
+  GrantChanges {
+    groups: names_not_in(@group_grants, other.group_grants),
+    people: names_not_in(@person_grants, other.person_grants),
+  }
+}
+
+fn names_not_in<V>(these: Map<Text, V>, others: Map<Text, V>) -> List<Text> {
+  claim every name: Text {
+    result.has(name) == (these.has(name) and not others.has(name))
   }
 
-  @seats.keys().filter(person => not other.seats.has(person)).sorted()
+  these.keys().filter(name => not others.has(name)).sorted()
 }

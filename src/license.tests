@@ -16,7 +16,8 @@ test "a person who is reached through three groups holds one seat" {
   rosters = rosters_of([("art", ["ann"]), ("math", ["ann"]), ("music", ["ann"])])
   var license = license_after([:buy(1), :grant_to_person("ann")], rosters)
   for group in rosters.keys() {
-    expect license.apply(:grant_to_group(group), rosters) == SeatChanges { taken: [], freed: [] }
+    expect license.apply(:grant_to_group(group), rosters)
+      == Difference { granted: GrantChanges { groups: [group] } }
   }
 
   expect license.holders() == ["ann"]
@@ -28,7 +29,7 @@ test "leaving a group frees a seat only if nothing else covers its holder" {
     rosters_of([("art", ["ann", "bo", "cy"]), ("math", ["ann"])]),
   )
   changes = license.apply(follow_rosters, rosters_of([("art", []), ("math", ["ann"])]))
-  expect changes == SeatChanges { taken: [], freed: ["cy"] }
+  expect changes == Difference { seats: SeatChanges { taken: [], freed: ["cy"] } }
   expect license.holders() == ["ann", "bo"]
 }
 
@@ -43,7 +44,7 @@ test "a grant that doesn't fit is refused whole" {
 test "a seat that's freed can be taken in the same change" {
   var license = license_after([:buy(1), :grant_to_group("art")], rosters_of([("art", ["ann"])]))
   changes = license.apply(follow_rosters, rosters_of([("art", ["bo"])]))
-  expect changes == SeatChanges { taken: ["bo"], freed: ["ann"] }
+  expect changes == Difference { seats: SeatChanges { taken: ["bo"], freed: ["ann"] } }
 }
 
 test "only seats that are free can be retired" {
@@ -54,4 +55,20 @@ test "only seats that are free can be retired" {
   expect license.apply(:retire(2), Map()) fails Shortage { needed: 0, purchased: -1 }
   _ = license.apply(:retire(1), Map())
   expect license.purchased() == 0
+}
+
+test "a change reports the purchases and the grants that it changed, and a repeat reports none" {
+  rosters = rosters_of([("art", ["ann"]), ("math", [])])
+  var license = license_after([:buy(3), :grant_to_group("art"), :grant_to_person("bo")], rosters)
+  expect license.apply(:buy(2), rosters) == Difference { bought: 2 }
+  expect license.apply(:retire(1), rosters) == Difference { bought: -1 }
+  expect license.apply(:grant_to_person("bo"), rosters).is_empty()
+
+  everyone = Grantees { people: Set.of(["bo", "ann"]), groups: Set.of(["math", "art"]) }
+  expect license.apply(:revoke(everyone), rosters) == Difference {
+    revoked: GrantChanges { groups: ["art"], people: ["bo"] },
+    seats: SeatChanges { taken: [], freed: ["ann", "bo"] },
+  }
+
+  expect license.apply(:revoke(everyone), rosters).is_empty()
 }

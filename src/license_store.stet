@@ -7,9 +7,7 @@ import server/db_group
 import server/tables
 import ./directory { RosterChanges }
 import ./directory_store
-import ./license {
-  Change, Grant, Grantees, License, Purchase, Rosters, Seat, SeatChanges, Shortage,
-}
+import ./license { Change, Grant, Grantees, License, Purchase, Rosters, Seat, Shortage, Update }
 import ./names { Name }
 import ./refusals
 
@@ -120,12 +118,12 @@ fn license_tables(edit stored: License, edit group: db_group.Tables) {
 
 // Changes groups' members, revokes every grant that `revoked` have, and then updates each license
 // that any of that reaches. It's the only way to change a membership, so none can leave a seat
-// behind. Returns the seats that were taken and freed, by product.
+// behind. Returns what changed, by product.
 pub fn change_coverage(
   edit tx: Tx,
   members: [RosterChanges],
   revoked: Grantees = Grantees {},
-) -> Map<Text, SeatChanges> {
+) -> Map<Text, Update> {
   // It saves each of these changes to the memberships, and no other.
   claim before directory_store.add_members(_, group, people) {
     any roster in members { roster.group == group and roster.joined == people }
@@ -169,8 +167,8 @@ pub fn change_coverage(
 // Locks each product's license and saves the change to it, going by the memberships as they now are
 // in this transaction. Pass the products in order, so that two calls can't deadlock on these locks.
 // Fails with 409 if one would be short of seats, which undoes the whole transaction. The result
-// leaves out those in which no seat moved.
-pub fn update(edit tx: Tx, names: [Text], change: Change) -> Map<Text, SeatChanges> {
+// leaves out those in which nothing changed.
+pub fn update(edit tx: Tx, names: [Text], change: Change) -> Map<Text, Update> {
   // Each product gets this change, with rosters that this call has read, or else the call fails.
   claim before update_one(_, product, made, rosters) {
     names.has(product)
@@ -189,20 +187,20 @@ pub fn update(edit tx: Tx, names: [Text], change: Change) -> Map<Text, SeatChang
   if change is :grant_to_group(group) { granted.push(group) }
   rosters = directory_store.rosters(edit tx, granted)
 
-  var moved = Map<Text, SeatChanges>()
+  var updates = Map<Text, Update>()
   for product in names {
-    seats = update_one(edit tx, product, change, rosters)
-    if not seats.is_empty() { moved[product] = seats }
+    made = update_one(edit tx, product, change, rosters)
+    if not made.difference.is_empty() { updates[product] = made }
   }
 
-  moved
+  updates
 }
 
-fn update_one(edit tx: Tx, product: Text, change: Change, rosters: Rosters) -> SeatChanges {
+fn update_one(edit tx: Tx, product: Text, change: Change, rosters: Rosters) -> Update {
   claim before License.apply(_, made, given) { made == change and identical(given, rosters) }
   claim if succeeds { License.apply returned _ and db_group.update returned _ }
 
-  (seat_changes, _) = db_group.update(
+  (difference, saved) = db_group.update(
     edit tx,
     db_group.key([copy product]),
     License {},
@@ -212,5 +210,5 @@ fn update_one(edit tx: Tx, product: Text, change: Change, rosters: Rosters) -> S
       fail refusals.not_enough_seats(product, shortage)
     },
   )
-  seat_changes
+  Update { difference, purchased: Int(saved.purchased()), assigned: saved.seats.size }
 }

@@ -3,7 +3,9 @@ import codec
 import json { Json }
 import sha256
 import ./directory { Directory, DirectoryChanges, Export, RosterChanges }
-import ./license { Change, Grantees, License, Rosters, SeatChanges, is_member }
+import ./license {
+  Change, Difference, GrantChanges, Grantees, License, Rosters, SeatChanges, Update, is_member,
+}
 
 pub data InGroup { group: Text }
 
@@ -26,8 +28,14 @@ pub data ProductChanges is Json {
   revoked_from_groups: List<Text>,
 }
 
-fn ProductChanges.seat_changes(self) -> SeatChanges {
-  SeatChanges { taken: @taken.map(seat => seat.person), freed: @freed.map(seat => seat.person) }
+fn ProductChanges.difference(self) -> Difference {
+  Difference {
+    revoked: GrantChanges { groups: @revoked_from_groups, people: @revoked_from_people },
+    seats: SeatChanges {
+      taken: @taken.map(seat => seat.person),
+      freed: @freed.map(seat => seat.person),
+    },
+  }
 }
 
 pub data ProductShortage is Json { product: Text, needed: Int, purchased: Int }
@@ -52,18 +60,12 @@ pub spec fn Plan.removes_many_of(self, synced_people: Int) -> Bool {
   @directory.people.removed.size > max(1, synced_people / 10)
 }
 
-// Whether the plan takes and frees just these seats. `moved` has each product in which any moves.
-// A plan may have millions, so this copies only one product's at a time.
-pub fn Plan.moves_just(self, moved: Map<Text, SeatChanges>) -> Bool {
-  var matched = Set<Text>()
-  for listed in @products {
-    seats = listed.seat_changes()
-    if seats.is_empty() { continue }
-    if moved.get(listed.product) != seats { return false }
-    matched.add(listed.product)
-  }
-
-  matched.size == moved.size
+// Whether these are just the plan's changes to the licenses. A plan may have millions of seats, so
+// this copies only one product's at a time.
+pub fn Plan.lists_just(self, updates: Map<Text, Update>) -> Bool {
+  Set.of(@products.map(listed => listed.product)).size == updates.size and @products.all(listed => {
+    updates.get(listed.product) is some(made) and made.difference == listed.difference()
+  })
 }
 
 // Builds a plan one product at a time, so that only one license has to be in memory.

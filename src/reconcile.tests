@@ -12,23 +12,40 @@ fn listing(product: Text, taken: List<Text>, freed: List<Text>) -> ProductChange
   }
 }
 
-test "a plan matches the seats that moved only if it lists just those" {
+fn updates_of(differences: [(Str, Difference)]) -> Map<Text, Update> {
+  Map.of(differences, ((product, difference)) => {
+    (copy product, Update { difference, purchased: 9, assigned: 1 })
+  })
+}
+
+test "a plan matches what was changed only if it lists just that" {
   nobody = NameChanges { added: [], adopted: [], removed: [] }
+  revokes_art = ProductChanges { ..listing("paint", [], []), revoked_from_groups: ["art"] }
   plan = Plan {
     id: "",
     directory: DirectoryChanges { people: nobody, groups: nobody, members: [] },
-    products: [listing("cad", ["ann"], ["bo"]), listing("paint", [], [])],
+    products: [listing("cad", ["ann"], ["bo"]), revokes_art],
     shortages: [],
     needs_administrator: [],
   }
 
   seats = SeatChanges { taken: ["ann"], freed: ["bo"] }
-  expect plan.moves_just(Map.of_pairs([("cad", seats)]))
+  (cad, paint) = (Difference { seats }, Difference { revoked: GrantChanges { groups: ["art"] } })
+  expect plan.lists_just(updates_of([("cad", cad), ("paint", paint)]))
 
-  expect not plan.moves_just(Map())
-  expect not plan.moves_just(Map.of_pairs([("cad", SeatChanges { ..seats, taken: ["cy"] })]))
-  expect not plan.moves_just(Map.of_pairs([("cad", SeatChanges { ..seats, freed: [] })]))
-  expect not plan.moves_just(Map.of_pairs([("cad", seats), (each("paint", "mail"), seats)]))
+  expect not plan.lists_just(Map())
+  expect not plan.lists_just(updates_of([("cad", cad)]))
+  expect not plan.lists_just(updates_of([("cad", cad), ("paint", Difference { ..paint, seats })]))
+  expect not plan.lists_just(updates_of([("cad", cad), ("paint", paint), ("mail", cad)]))
+  for other in [
+    Difference { seats: SeatChanges { ..seats, taken: ["cy"] } },
+    Difference { seats: SeatChanges { ..seats, freed: [] } },
+    Difference { seats, revoked: GrantChanges { people: ["bo"] } },
+    Difference { seats, granted: GrantChanges { people: ["ann"] } },
+    Difference { seats, bought: 1 },
+  ] {
+    expect not plan.lists_just(updates_of([("cad", other), ("paint", paint)]))
+  }
 }
 
 // ## Plans that need an administrator

@@ -136,9 +136,9 @@ fn save(edit tx: Tx, plan: Plan) {
   directory_store.put_synced_groups(edit tx, groups.added + groups.adopted)
 
   // This finds the products for itself, so the check also covers any that the plan left out.
-  moved = license_store.change_coverage(edit tx, members, reconcile.removed_by(plan.directory))
-  if not plan.moves_just(moved) {
-    panic("a sync takes and frees the seats that its plan lists")
+  updates = license_store.change_coverage(edit tx, members, reconcile.removed_by(plan.directory))
+  if not plan.lists_just(updates) {
+    panic("a sync moves the seats and revokes the grants that its plan lists")
   }
 
   directory_store.remove_groups(edit tx, groups.removed)
