@@ -6,7 +6,7 @@ limits src/main.stet
   may connect to $DATABASE_URL
 
   // Other modules reach a table only through what its store exports.
-  only src/directory_store, src/license_store may use server/tables
+  only src/directory_store, src/history_store, src/license_store may use server/tables
   only src/license_store may use db.unchecked
 
   only src/sync_keys may use server/api_keys_sql.device_key_rights

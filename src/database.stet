@@ -88,5 +88,72 @@ pub Migrations is db.Schema {
     members_sql.create_table,
     session_sql.create_table,
     api_keys_sql.create_table,
+    // src/history_store.stet explains these. No name in them is a foreign key, since an entry
+    // outlasts whatever it names.
+    db.step(
+      "create_history",
+      """
+        create table history_start (at timestamptz not null);
+        create table history_batch (
+          id bigint primary key,
+          product text not null,
+          first_id bigint not null,
+          last_id bigint not null unique,
+          at timestamptz not null,
+          actor text not null,
+          plan text,
+          purchased bigint not null,
+          assigned bigint not null);
+        create index history_batch_by_product on history_batch (product, last_id);
+        create table history_entry (
+          batch bigint,
+          position integer,
+          product text not null,
+          event text not null,
+          seats bigint,
+          person text collate "C",
+          group_name text,
+          why text,
+          primary key (batch, position));
+        create index history_entry_by_person on history_entry (person, product);
+        create index history_entry_by_seat on history_entry (product, person)
+          where event in ('freed', 'taken');
+        create sequence history_last_batch minvalue 0;
+        create sequence history_last_id minvalue 0;
+        create sequence history_last_micros
+        """,
+    ),
+    // An older build would change seats and leave no entry, so it mustn't start after this.
+    db.step(
+      "open_history",
+      """
+        insert into history_start values (now());
+        insert into history_entry (batch, position, product, event, seats, person, group_name, why)
+        select
+          dense_rank() over (order by product collate "C"),
+          row_number() over (
+            partition by product order by place, coalesce(person, group_name) collate "C") - 1,
+          product, event, seats, person, group_name, why
+        from (
+          select product, 1, 'bought', sum(seats), null, null, null from purchase
+          group by product having sum(seats) <> 0
+          union all select product, 2, 'granted', null, null, group_name, null from group_grant
+          union all select product, 3, 'granted', null, person, null, null from person_grant
+          union all select product, 4, 'taken', null, person, null, '[]' from seat
+        ) existing (product, place, event, seats, person, group_name, why);
+        insert into history_batch (id, product, first_id, last_id, at, actor, purchased, assigned)
+        select
+          batch, product,
+          sum(count(*)) over (order by batch) - count(*) + 1, sum(count(*)) over (order by batch),
+          (select at from history_start), '\{"opening":true}',
+          coalesce(sum(seats), 0), count(*) filter (where event = 'taken')
+        from history_entry group by batch, product;
+        select
+          setval('history_last_batch', (select count(*) from history_batch)),
+          setval('history_last_id', (select count(*) from history_entry)),
+          setval('history_last_micros', (extract(epoch from at) * 1000000)::bigint)
+        from history_start
+        """,
+    ).block_rollback(),
   ]
 }

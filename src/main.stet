@@ -17,6 +17,7 @@ import ./admins
 import ./database
 import ./directory_store
 import ./groups
+import ./history
 import ./license_store
 import ./people
 import ./products
@@ -68,6 +69,7 @@ fn add_routes(edit router: http.Router<Text>) {
 
   router.with(license_work, group => {
     groups.add_routes(edit group)
+    history.add_routes(edit group)
     people.add_routes(edit group)
     products.add_routes(edit group)
     sync.add_routes(edit group)

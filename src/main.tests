@@ -2,6 +2,7 @@
 import error
 import json { Json }
 import keys { FakeKeys }
+import sql
 import tasks
 import server/access_test { Customer }
 import server/db { Schema }
@@ -19,9 +20,12 @@ with Keys, KeyChecks = FakeKeys.with_keys([("DATABASE_URL", "".bytes)])
 
 // Gives the scene a client who is signed in as the administrator. Every scene has to leave the
 // saved seats in order, including the access test's, which calls any route that's added later.
-fn with_server(scene: fn(TestClient)) {
+fn with_server(scene: fn(TestClient)) { with_server_on(database.Migrations.steps, [], scene) }
+
+// The database has run these migrations, and has these rows, before the server starts.
+fn with_server_on(steps: [db.Step], inserts: [Sql], scene: fn(TestClient)) {
   settings = ["ADMIN_NAME=root", "ADMIN_PASSWORD={password}"]
-  test_db.run(main, database.Migrations.steps, settings: settings.map(line => line[..]), () => {
+  test_db.run(main, steps, settings: settings.map(line => line[..]), inserts: inserts, () => {
     scene(as_user("admin").with_login(log_in(password)))
     expect broken_rules() == []
   })
@@ -811,6 +815,127 @@ test "a plan is judged by the people who are there when it's applied" {
     // These are the same changes, and so have the same id, but now remove 2 of 19.
     expect admin.delete("/people/p18").status() == 204
     _ = held_back(script, plan, export_of(staff(1, 17)))
+  })
+}
+
+// ## The history
+
+// Returns an entry without its id, time and author, as in "cad taken ann joined_group art".
+fn summary_of(entry: json.Node) -> Text {
+  var words = [entry.at("product").text(), entry.at("event").text()].map(word => Text(word))
+  if entry.at("seats").opt_int() is some(seats) { words.push("{seats}") }
+  if entry.at("person").opt_text() is some(person) { words.push(person) }
+  if entry.at("group").opt_text() is some(group) { words.push("group {group}") }
+  if entry.at("event").text() is "freed" | "taken" {
+    for why in entry.at("why").items() {
+      words.push(why.at("reason").text())
+      if why.at("group").opt_text() is some(group) { words.push(group) }
+    }
+  }
+
+  words.join(" ")
+}
+
+fn summaries(admin: TestClient, query: Str = "") -> List<Text> {
+  page = json.parse(admin.get("/history?{query}").body)
+  page.at("items").items().map(entry => summary_of(entry))
+}
+
+// Gives the scene a server that has just started on rows which the version before the history left.
+fn with_upgraded_server(rows: Sql, scene: fn(TestClient)) {
+  with_server_on(database.Migrations.steps[..11], [rows], scene)
+}
+
+const old_school: Sql = """
+  insert into product values ('cad'), ('mail');
+  insert into purchase (product, seats) values ('cad', 5), ('cad', -1);
+  insert into person values ('bo'), ('ann');
+  insert into staff_group values ('art');
+  insert into membership values ('art', 'bo'), ('art', 'ann');
+  insert into person_grant values ('cad', 'ann');
+  insert into group_grant values ('cad', 'art');
+  insert into seat values ('cad', 'bo'), ('cad', 'ann')
+  """
+
+test "what an older version left is entered once, as one change" {
+  with_upgraded_server(old_school, admin => {
+    opening = admin.get("/history")
+    shared = `"at":"` + opening.text_at("items.0.at") + `","by":{"opening":true},"product":"cad"`
+    expect opening.body.replace(shared, "…")
+      == `{"items":[`
+        + `{"id":1,…,"event":"bought","seats":4},`
+        + `{"id":2,…,"event":"granted","group":"art"},`
+        + `{"id":3,…,"event":"granted","person":"ann"},`
+        + `{"id":4,…,"event":"taken","person":"ann","why":[]},`
+        + `{"id":5,…,"event":"taken","person":"bo","why":[]}]}`
+
+    start([])
+    expect admin.get("/history").body == opening.body
+  })
+}
+
+// Here art has a grant and nothing bought, mail has had all of its seats retired, and a product and
+// a person have names that sort differently in most languages' collations.
+const old_firm: Sql = """
+  insert into product values ('paint'), ('mail'), ('c-z'), ('cad'), ('art');
+  insert into purchase (product, seats)
+  values ('paint', 1), ('mail', 2), ('mail', -2), ('cad', 2), ('c-z', 1000000), ('c-z', 1000000);
+  insert into person values ('ann'), ('a.z');
+  insert into staff_group values ('zoo');
+  insert into group_grant values ('art', 'zoo'), ('cad', 'zoo');
+  insert into person_grant values ('paint', 'ann'), ('cad', 'ann'), ('cad', 'a.z');
+  insert into seat select * from person_grant
+  """
+
+// Returns the summaries of all of the pages, each of which has to be full if it has a `next`.
+fn paged_summaries(admin: TestClient, query: Str, limit: Int) -> List<Text> {
+  var all = List<Text>(), after = ""
+  loop {
+    page = json.parse(admin.get("/history?{query}&limit={limit}&after={after}").body)
+    items = page.at("items").items().map(entry => summary_of(entry))
+    expect items.size <= limit and (after == "" or items.size > 0)
+    all += items
+    after = page.at("next").opt_text() else return all
+    expect items.size == limit
+  }
+}
+
+test "the history is paged and narrowed, from any entry" {
+  with_upgraded_server(old_firm, admin => {
+    all = summaries(admin)
+    expect all == [
+      "art granted group zoo",
+      "c-z bought 2000000",
+      "cad bought 2",
+      "cad granted group zoo",
+      "cad granted a.z",
+      "cad granted ann",
+      "cad taken a.z",
+      "cad taken ann",
+      "paint bought 1",
+      "paint granted ann",
+      "paint taken ann",
+    ]
+
+    for at, id in listed(admin, "/history", "id") {
+      expect summaries(admin, "after={id}") == all[at + 1..]
+    }
+
+    for limit in [1, 2, 3, 11] {
+      expect paged_summaries(admin, "", limit) == all
+      expect paged_summaries(admin, "product=cad", limit) == all[2..8]
+      expect paged_summaries(admin, "person=ann", limit) == [all[5], all[7], all[9], all[10]]
+      expect paged_summaries(admin, "person=ann&product=cad", limit) == [all[5], all[7]]
+    }
+
+    for name in ["nobody", "zoo", "Ann", "", "ann%00", "%25"] {
+      for field in ["person", "product"] { expect summaries(admin, "{field}={name}") == [] }
+    }
+
+    expect summaries(admin, "after={Int.max_value()}") == []
+    for query in ["after=newest", "after=1.5", "after=-1", "limit=0", "limit=1001"] {
+      expect admin.get("/history?{query}").status() == 400
+    }
   })
 }
 
