@@ -2,9 +2,11 @@
 import error
 import server/api_keys_sql
 import server/auth
+import server/db { Tx }
 import server/http
 import server/members_sql
 import server/verbs
+import ./entries { Actor }
 
 pub const accounts = members_sql.Accounts {}
 pub const admin_role = 1
@@ -33,4 +35,11 @@ pub fn sign_in(request: http.SignInRequest) -> auth.SignIn<Text> {
   by_session = members_sql.identify_caller(request, accounts)
   if by_session is not :unknown { return by_session }
   api_keys_sql.by_api_key(request.bearer(), members_sql.account_of)
+}
+
+// Fails with 401 if they've been removed since they sent the request.
+pub fn administrator(edit tx: Tx, id: Str) -> Actor {
+  name = tx.one<Text>("select name from {members_sql.member_names()} where id = {id}")
+    else fail error.new(401, "sign in to do this")
+  Actor { administrator: name }
 }

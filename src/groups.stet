@@ -7,9 +7,11 @@ import server/verbs { Verbs }
 import ./access { Admin }
 import ./directory { RosterChanges }
 import ./directory_store { Group, Person }
+import ./history_store
 import ./license { Grantees }
 import ./license_store
 import ./names { Name }
+import ./reconcile { InGroup }
 
 pub fn add_routes(edit router: http.Router<Text>) {
   router.read("GET /groups", list_groups)
@@ -31,10 +33,11 @@ fn add_group(_: Admin, edit tx: Tx, new: NewGroup) -> http.Response {
   http.empty(201)
 }
 
-fn remove_group(_: Admin, edit tx: Tx, group: Name) {
+fn remove_group(admin: Admin, edit tx: Tx, group: Name) {
   directory_store.check_group(edit tx, group)
-  _ = license_store.change_coverage(edit tx, [], Grantees.of_group(group))
+  updates = license_store.change_coverage(edit tx, [], Grantees.of_group(group))
   directory_store.remove_groups(edit tx, [copy group])
+  history_store.record_by_hand(edit tx, admin, updates, [:group_removed(InGroup { group })])
 }
 
 fn list_members(_: Admin, edit tx: Tx, group: Name, paging: owned.Wanted<1000>) -> Page<Person> {
@@ -42,17 +45,19 @@ fn list_members(_: Admin, edit tx: Tx, group: Name, paging: owned.Wanted<1000>) 
   tx.page<Person>(directory_store.members_of(group), "name", paging.page())
 }
 
-fn add_member(_: Admin, edit tx: Tx, group: Name, person: Name) {
+fn add_member(admin: Admin, edit tx: Tx, group: Name, person: Name) {
   // If any product refuses, so does the route, which undoes the membership and the other products.
   claim if succeeds { license_store.change_coverage returned _ }
 
   directory_store.check_group(edit tx, group)
   directory_store.check_person(edit tx, person)
-  _ = license_store.change_coverage(edit tx, [RosterChanges.joining(group, person)])
+  updates = license_store.change_coverage(edit tx, [RosterChanges.joining(group, person)])
+  history_store.record_by_hand(edit tx, admin, updates, [:joined_group(InGroup { group })])
 }
 
-fn remove_member(_: Admin, edit tx: Tx, group: Name, person: Name) {
+fn remove_member(admin: Admin, edit tx: Tx, group: Name, person: Name) {
   directory_store.check_group(edit tx, group)
   directory_store.check_person(edit tx, person)
-  _ = license_store.change_coverage(edit tx, [RosterChanges.leaving(group, person)])
+  updates = license_store.change_coverage(edit tx, [RosterChanges.leaving(group, person)])
+  history_store.record_by_hand(edit tx, admin, updates, [:left_group(InGroup { group })])
 }

@@ -1,12 +1,16 @@
 // The only module that reads or writes the history. Its rows are never changed or deleted.
 //
 // One change's entries for one product are a batch. The batch's row has what they share, and the
-// range of their ids, so an entry's own row only has its position in that range.
+// range of their ids, so an entry's own row only has its position in that range. That lets a
+// change write all of its entries first, however long that takes, and number them as it commits.
 import json { Json }
 import sql { Row }
-import server/db { Page }
+import server/db { Page, Tx }
+import server/row
 import server/tables
-import ./entries { Actor, Event }
+import ./access { Admin }
+import ./entries { Actor, Entry, Event }
+import ./license { Update }
 import ./reconcile { Reason }
 
 type Batches {}
@@ -14,6 +18,90 @@ Batches is tables.Shared { name = "history_batch" }
 
 type Entries {}
 Entries is tables.Shared { name = "history_entry" }
+
+// ## Recording a change
+
+// Call this last in the transaction, as `publish` explains. `why` is for any seats that moved.
+pub fn record_by_hand(edit tx: Tx, admin: Admin, updates: Map<Text, Update>, why: List<Reason>) {
+  if updates.is_empty() { return }
+  by = access.administrator(edit tx, admin.id)
+  var batches = List<Batch>()
+  for product, update in updates {
+    batches.push(add_batch(edit tx, product, update, entries.by_hand(update.difference, why)))
+  }
+
+  publish(edit tx, batches, by, plan: none)
+}
+
+// Entries that are written, and can't be seen until they're published.
+data Batch { id: Int, product: Text, size: Int, purchased: Int, assigned: Int }
+
+data StoredEntry is Row {
+  batch: Int,
+  position: Int,
+  product: Text,
+  event: Event,
+  seats: Int?,
+  person: Text?,
+  group_name: Text?,
+  why: json.AsText<List<Reason>>?,
+}
+
+fn add_batch(edit tx: Tx, product: Text, update: Update, take added: List<Entry>) -> Batch {
+  id = row.required(tx.execute_one<Int>("select nextval('history_last_batch')"))
+  var rows = List<StoredEntry>()
+  for position, entry in take added {
+    Entry { event, seats, person, group, why } = take entry
+    rows.push(StoredEntry {
+      batch: id,
+      position,
+      product,
+      event,
+      seats,
+      person,
+      group_name: group,
+      why: why.map(reasons => json.AsText(reasons)),
+    })
+  }
+
+  _ = tx.insert_all(Entries.rows(), rows)
+  Batch { id, product, size: rows.size, purchased: update.purchased, assigned: update.assigned }
+}
+
+// Gives one change's batches their ids and their time. The lock lasts until the commit, so changes
+// are seen in the order of their ids. Both statements are only sent with the commit, so it's held
+// for an instant, provided that the transaction sends nothing more.
+//
+// The last id and time are in sequences, which don't belong to a transaction's snapshot. If a
+// change read them from any table, a long sync would have to start again after every change by
+// hand.
+fn publish(edit tx: Tx, take batches: List<Batch>, by: Actor, plan: Text?) {
+  batches.sort_by(batch => batch.product[..])
+  tx.execute("select pg_advisory_xact_lock(hashtextextended(current_schema() || ' history', 0))")
+  tx.execute("""
+    insert into {Batches.rows()}
+      (id, product, first_id, last_id, at, actor, plan, purchased, assigned)
+    select id, product, last_id - size + 1, last_id, at, {json.AsText(by)}, {plan}, purchased, assigned
+    from (
+      select
+        *,
+        (select setval('history_last_id', nextval('history_last_id') - 1 + {batches.sum(batch => batch.size)}))
+          - sum(size) over () + sum(size) over (order by place) as last_id,
+        timestamptz 'epoch' + interval '1 microsecond' * (
+          select setval('history_last_micros', greatest(
+            nextval('history_last_micros'),
+            (extract(epoch from clock_timestamp()) * 1000000)::bigint))
+        ) as at
+      from unnest(
+        {batches.map(batch => batch.id)}::bigint[],
+        {batches.map(batch => batch.product)}::text[],
+        {batches.map(batch => batch.size)}::bigint[],
+        {batches.map(batch => batch.purchased)}::bigint[],
+        {batches.map(batch => batch.assigned)}::bigint[]
+      ) with ordinality as batch (id, product, size, purchased, assigned, place)
+    ) numbered
+    """)
+}
 
 // ## Listing entries
 

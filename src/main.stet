@@ -18,6 +18,7 @@ import ./database
 import ./directory_store
 import ./groups
 import ./history
+import ./history_store
 import ./license_store
 import ./people
 import ./products
@@ -49,6 +50,7 @@ claim never uses Db.write except [
   directory_store.add_group,
   directory_store.put_synced_groups,
   directory_store.remove_groups,
+  history_store.record_by_hand,
 ]
 
 // Even a small change loads every seat of the products that it touches, so it needs as much room as

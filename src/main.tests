@@ -4,6 +4,7 @@ import json { Json }
 import keys { FakeKeys }
 import sql
 import tasks
+import time
 import server/access_test { Customer }
 import server/db { Schema }
 import server/scenarios { Reply, TestClient, anonymous, as_user, becomes_true, start, wait }
@@ -936,6 +937,96 @@ test "the history is paged and narrowed, from any entry" {
     for query in ["after=newest", "after=1.5", "after=-1", "limit=0", "limit=1001"] {
       expect admin.get("/history?{query}").status() == 400
     }
+  })
+}
+
+// Returns the time of the entry with this number, counting from 1.
+fn time_of(admin: TestClient, number: Int) -> Text {
+  admin.get("/history").text_at("items.{number - 1}.at")
+}
+
+// Each of these three takes up where the last one left off.
+fn grant_cad_three_ways(root: TestClient) {
+  add_people(root, ["ann", "bo", "cy"])
+  add_product(root, "cad", 3)
+  add_group(root, "art", ["ann", "bo"])
+  add_group(root, "it", ["ann"])
+  for grantee in ["groups/art", "groups/it", "people/ann"] {
+    expect root.put("/products/cad/{grantee}", "").status() == 204
+  }
+}
+
+fn swap_bo_for_cy(root: TestClient) {
+  for _ in 0..2 {
+    expect retire(root.with_header("idempotency-key", "spare seat"), "cad", 1).status() == 204
+  }
+
+  expect join(root, "art", "cy").status() == 409 and retire(root, "cad", 1).status() == 409
+  expect grant(root, "cad", "art").status() == 204
+  expect root.delete("/groups/art/members/ann").status() == 204
+  expect root.post("/reconcile", dee_replaces_cy).status() == 200
+
+  expect root.delete("/groups/art/members/bo").status() == 204
+  expect join(root, "art", "cy").status() == 204
+}
+
+const dee_replaces_cy: Str = `{"people":["cy","dee"],"groups":{"art":["dee"]}}`
+
+test "the history has each purchase, grant and seat, with who changed it and why" {
+  with_server(root => {
+    expect root.get("/history").body == `{"items":[]}`
+    grant_cad_three_ways(root)
+    expect summaries(root) == [
+      "cad bought 3",
+      "cad granted group art",
+      "cad taken ann granted art",
+      "cad taken bo granted art",
+      "cad granted group it",
+      "cad granted ann",
+    ]
+
+    history = root.get("/history")
+    expect history.json_at("items.2.why") == `[{"reason":"granted","group":"art"}]`
+    for at in 0..6 {
+      expect history.json_at("items.{at}.by") == `{"administrator":"root"}`
+    }
+
+    expect not history.body.contains(`"plan"`)
+
+    times = listed(root, "/history", "at").map(at => time.parse(at) else panic("not a time"))
+    expect times[1] == times[2] == times[3]
+    expect times[0] < times[1] and times[3] < times[4] < times[5]
+  })
+}
+
+test "refusals, repeats and dry reconciles add nothing to the history" {
+  with_server(root => {
+    grant_cad_three_ways(root)
+    swap_bo_for_cy(root)
+    expect summaries(root)[6..]
+      == ["cad retired 1", "cad freed bo left_group art", "cad taken cy joined_group art"]
+  })
+}
+
+test "the history gives a person's own grant as a reason with no group" {
+  with_server(root => {
+    add_people(root, ["ann"])
+    add_product(root, "cad", 1)
+    expect root.put("/products/cad/people/ann", "").status() == 204
+    expect root.delete("/products/cad/people/ann").status() == 204
+    history = root.get("/history")
+    expect history.json_at("items.2.why") == `[{"reason":"granted"}]`
+    expect history.json_at("items.4.why") == `[{"reason":"revoked"}]`
+  })
+}
+
+test "a change's time in the history is when it was made" {
+  with_server(root => {
+    add_product(root, "cad", 1)
+    wait(1h)
+    before = Clock.now()
+    expect buy(root, "cad", 1).status() == 204
+    expect time.parse(time_of(root, 2)) is some(at) and before <= at <= Clock.now()
   })
 }
 

@@ -7,6 +7,7 @@ import server/verbs { Verbs }
 import ./access { Admin }
 import ./directory { RosterChanges }
 import ./directory_store { Person }
+import ./history_store
 import ./license { Grantees }
 import ./license_store
 import ./names { Name }
@@ -28,10 +29,11 @@ fn add_person(_: Admin, edit tx: Tx, new: NewPerson) -> http.Response {
   http.empty(201)
 }
 
-fn remove_person(_: Admin, edit tx: Tx, person: Name) {
+fn remove_person(admin: Admin, edit tx: Tx, person: Name) {
   directory_store.check_person(edit tx, person)
   groups = directory_store.groups_of(edit tx, person)
   left = groups.map(group => RosterChanges.leaving(group, person))
-  _ = license_store.change_coverage(edit tx, left, Grantees.of_person(person))
+  updates = license_store.change_coverage(edit tx, left, Grantees.of_person(person))
   directory_store.remove_people(edit tx, [copy person])
+  history_store.record_by_hand(edit tx, admin, updates, [:person_removed])
 }

@@ -7,9 +7,11 @@ import server/owned
 import server/verbs { Verbs }
 import ./access { Admin }
 import ./directory_store
+import ./history_store
 import ./license { Change, Grantees, Quantity }
 import ./license_store { Holder, Product }
 import ./names { Name }
+import ./reconcile { OfGrant, Reason }
 
 pub fn add_routes(edit router: http.Router<Text>) {
   router.read("GET /products", list_products)
@@ -41,12 +43,12 @@ fn show_product(_: Admin, product: Name) -> Product {
 
 data Order is Json { seats: Quantity }
 
-fn buy_seats(_: Admin, edit tx: Tx, product: Name, order: Order) {
-  update_license(edit tx, product, :buy(order.seats))
+fn buy_seats(admin: Admin, edit tx: Tx, product: Name, order: Order) {
+  update_license(edit tx, admin, product, :buy(order.seats), why: [])
 }
 
-fn retire_seats(_: Admin, edit tx: Tx, product: Name, order: Order) {
-  update_license(edit tx, product, :retire(order.seats))
+fn retire_seats(admin: Admin, edit tx: Tx, product: Name, order: Order) {
+  update_license(edit tx, admin, product, :retire(order.seats), why: [])
 }
 
 fn list_seats(_: Admin, edit tx: Tx, product: Name, paging: owned.Wanted<1000>) -> Page<Holder> {
@@ -54,27 +56,32 @@ fn list_seats(_: Admin, edit tx: Tx, product: Name, paging: owned.Wanted<1000>) 
   tx.page<Holder>(license_store.holders_of(product), "person", paging.page())
 }
 
-fn grant_to_person(_: Admin, edit tx: Tx, product: Name, person: Name) {
+fn grant_to_person(admin: Admin, edit tx: Tx, product: Name, person: Name) {
   directory_store.check_person(edit tx, person)
-  update_license(edit tx, product, :grant_to_person(person))
+  update_license(edit tx, admin, product, :grant_to_person(person), [:granted(OfGrant {})])
 }
 
-fn revoke_from_person(_: Admin, edit tx: Tx, product: Name, person: Name) {
+fn revoke_from_person(admin: Admin, edit tx: Tx, product: Name, person: Name) {
   directory_store.check_person(edit tx, person)
-  update_license(edit tx, product, :revoke(Grantees.of_person(person)))
+  update_license(edit tx, admin, product, :revoke(Grantees.of_person(person)), [
+    :revoked(OfGrant {}),
+  ])
 }
 
-fn grant_to_group(_: Admin, edit tx: Tx, product: Name, group: Name) {
+fn grant_to_group(admin: Admin, edit tx: Tx, product: Name, group: Name) {
   directory_store.check_group(edit tx, group)
-  update_license(edit tx, product, :grant_to_group(group))
+  update_license(edit tx, admin, product, :grant_to_group(group), [:granted(OfGrant { group })])
 }
 
-fn revoke_from_group(_: Admin, edit tx: Tx, product: Name, group: Name) {
+fn revoke_from_group(admin: Admin, edit tx: Tx, product: Name, group: Name) {
   directory_store.check_group(edit tx, group)
-  update_license(edit tx, product, :revoke(Grantees.of_group(group)))
+  update_license(edit tx, admin, product, :revoke(Grantees.of_group(group)), [
+    :revoked(OfGrant { group }),
+  ])
 }
 
-fn update_license(edit tx: Tx, product: Name, change: Change) {
+fn update_license(edit tx: Tx, admin: Admin, product: Name, change: Change, why: List<Reason>) {
   license_store.check_product(edit tx, product)
-  _ = license_store.update(edit tx, [copy product], change)
+  updates = license_store.update(edit tx, [copy product], change)
+  history_store.record_by_hand(edit tx, admin, updates, why)
 }

@@ -9,11 +9,17 @@ import ./license {
 
 pub data InGroup { group: Text }
 
+// `group` is none for a person's own grant.
+pub data OfGrant { group: Text? = none }
+
+// Why a seat is taken or freed. Only a change by hand gives the last two.
 pub type Reason =
   | joined_group(InGroup)
   | left_group(InGroup)
   | group_removed(InGroup)
   | person_removed
+  | granted(OfGrant)
+  | revoked(OfGrant)
 
 pub Reason is Json { tag = :member("reason") }
 
@@ -167,7 +173,7 @@ spec fn Planner.is_loss(
   license.group_grants.has(roster.group) and roster.left.has(person) and match reason {
     :left_group(place) => place.group == roster.group and not @removed.groups.has(roster.group)
     :group_removed(place) => place.group == roster.group and @removed.groups.has(roster.group)
-    :joined_group(_) | :person_removed => false
+    :joined_group(_) | :person_removed | :granted(_) | :revoked(_) => false
   }
 }
 
