@@ -16,7 +16,11 @@ pub type Admin = http.Staff<Text>
 
 // An administrator, or the script with a sync key. A key only gets as far as a route whose options
 // have `syncer_kinds`.
-pub check Syncer { pub readonly is_administrator: Bool }
+pub check Syncer {
+  pub readonly is_administrator: Bool,
+  pub readonly id: Text,
+  pub readonly key_id: Text?,
+}
 
 pub const syncer_kinds: [auth.Kind] = ["_", "device"]
 
@@ -26,8 +30,9 @@ pub Syncer is verbs.Caller<Text> {
     claim if succeeds { result.is_administrator == (by.role >= admin_role) }
 
     is_administrator = by.role >= admin_role
-    if not is_administrator and api_keys_sql.caller_key_id(by) is none { fail error.forbidden() }
-    Syncer { is_administrator }
+    key_id = api_keys_sql.caller_key_id(by)
+    if not is_administrator and key_id is none { fail error.forbidden() }
+    Syncer { is_administrator, id: by.id, key_id }
   }
 }
 

@@ -2,7 +2,7 @@
 import json { Json }
 import sql { Row }
 import ./license { Difference, GrantChanges }
-import ./reconcile { Reason }
+import ./reconcile { ProductChanges, Reason }
 
 // Who made a change. It's kept as it was then, since they may be removed.
 pub data Actor {
@@ -34,6 +34,13 @@ pub fn by_hand(difference: Difference, why: List<Reason>) -> List<Entry> {
     + of_grants(:granted, difference.granted)
     + difference.seats.freed.map(person => Entry { event: :freed, person, why })
     + difference.seats.taken.map(person => Entry { event: :taken, person, why })
+}
+
+pub fn of_sync(listed: ProductChanges) -> List<Entry> {
+  revoked = GrantChanges { groups: listed.revoked_from_groups, people: listed.revoked_from_people }
+  of_grants(:revoked, revoked)
+    + listed.freed.map(seat => Entry { event: :freed, person: seat.person, why: seat.why })
+    + listed.taken.map(seat => Entry { event: :taken, person: seat.person, why: seat.why })
 }
 
 fn of_purchase(bought: Int) -> List<Entry> {

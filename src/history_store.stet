@@ -11,7 +11,7 @@ import server/tables
 import ./access { Admin }
 import ./entries { Actor, Entry, Event }
 import ./license { Update }
-import ./reconcile { Reason }
+import ./reconcile { Plan, Reason }
 
 type Batches {}
 Batches is tables.Shared { name = "history_batch" }
@@ -31,6 +31,18 @@ pub fn record_by_hand(edit tx: Tx, admin: Admin, updates: Map<Text, Update>, why
   }
 
   publish(edit tx, batches, by, plan: none)
+}
+
+// The same for a sync, whose `updates` have to be just what its plan lists.
+pub fn record_sync(edit tx: Tx, by: Actor, updates: Map<Text, Update>, plan: Plan) {
+  if updates.is_empty() { return }
+  var batches = List<Batch>()
+  for listed in plan.products {
+    update = updates[listed.product]
+    batches.push(add_batch(edit tx, listed.product, update, entries.of_sync(listed)))
+  }
+
+  publish(edit tx, batches, by, plan.id)
 }
 
 // Entries that are written, and can't be seen until they're published.

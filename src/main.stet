@@ -51,6 +51,7 @@ claim never uses Db.write except [
   directory_store.put_synced_groups,
   directory_store.remove_groups,
   history_store.record_by_hand,
+  history_store.record_sync,
 ]
 
 // Even a small change loads every seat of the products that it touches, so it needs as much room as

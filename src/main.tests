@@ -20,7 +20,8 @@ const password: Str = "a password for tests"
 with Keys, KeyChecks = FakeKeys.with_keys([("DATABASE_URL", "".bytes)])
 
 // Gives the scene a client who is signed in as the administrator. Every scene has to leave the
-// saved seats in order, including the access test's, which calls any route that's added later.
+// saved seats and the history in order, including the access test's, which calls any route that's
+// added later.
 fn with_server(scene: fn(TestClient)) { with_server_on(database.Migrations.steps, [], scene) }
 
 // The database has run these migrations, and has these rows, before the server starts.
@@ -29,6 +30,7 @@ fn with_server_on(steps: [db.Step], inserts: [Sql], scene: fn(TestClient)) {
   test_db.run(main, steps, settings: settings.map(line => line[..]), inserts: inserts, () => {
     scene(as_user("admin").with_login(log_in(password)))
     expect broken_rules() == []
+    expect faults_in_history() == []
   })
 }
 
@@ -46,6 +48,43 @@ fn broken_rules() -> List<List<Text?>> {
     select 'over the limit', name, null from product
     where (select count(*) from seat where product = name)
       > (select coalesce(sum(seats), 0) from purchase where product = name)
+    """)
+}
+
+// Replays the saved history, and returns a row for each way in which it breaks rule 12.
+fn faults_in_history() -> List<List<Text?>> {
+  test_db.rows("""
+    with step as (
+      select
+        first_id + position as id, last_id, purchased, assigned, history_entry.product,
+        case when event in ('bought', 'retired') then 'total'
+          when event in ('taken', 'freed') then 'seat'
+          when person is null then 'group' else 'person' end as kind,
+        coalesce(person, group_name, '') collate "default" as name,
+        coalesce(seats, 1) * case when event in ('bought', 'granted', 'taken') then 1 else -1 end
+          as added
+      from history_entry left join history_batch on history_batch.id = batch
+    ), replayed as (
+      select
+        *,
+        sum(added) over (partition by product, kind, name order by id) as held,
+        sum(added * (kind = 'total')::int) over (partition by product order by id) as total,
+        sum(added * (kind = 'seat')::int) over (partition by product order by id) as taken
+      from step
+    ), undone as (
+      select product, kind, name, -added as added from step
+      union all select product, 'total', '', seats from purchase
+      union all select product, 'seat', person, 1 from seat
+      union all select product, 'person', person, 1 from person_grant
+      union all select product, 'group', group_name, 1 from group_grant
+    )
+    select 'not as today', product, kind, name from undone group by 2, 3, 4 having sum(added) <> 0
+    union all select 'unpublished', product, kind, name from step where id is null
+    union all select 'over the limit', product, kind, name from replayed where taken > total
+    union all select 'repeated', product, kind, name from replayed
+    where kind <> 'total' and held not in (0, 1)
+    union all select 'wrong totals', product, kind, name from replayed
+    where id = last_id and (purchased, assigned) <> (total, taken)
     """)
 }
 
@@ -301,6 +340,8 @@ fn stored_rows() -> List<List<Text?>> {
     union all select 'person_grant', t::text from person_grant t
     union all select 'group_grant', t::text from group_grant t
     union all select 'seat', t::text from seat t union all select 'lock', t::text from st_group t
+    union all select 'batch', t::text from history_batch t
+    union all select 'entry', t::text from history_entry t
     order by 1, 2
     """)
 }
@@ -945,7 +986,7 @@ fn time_of(admin: TestClient, number: Int) -> Text {
   admin.get("/history").text_at("items.{number - 1}.at")
 }
 
-// Each of these three takes up where the last one left off.
+// This, `swap_bo_for_cy` and `sync_dee_in` follow one another.
 fn grant_cad_three_ways(root: TestClient) {
   add_people(root, ["ann", "bo", "cy"])
   add_product(root, "cad", 3)
@@ -971,6 +1012,13 @@ fn swap_bo_for_cy(root: TestClient) {
 }
 
 const dee_replaces_cy: Str = `{"people":["cy","dee"],"groups":{"art":["dee"]}}`
+
+// Returns the key and the plan.
+fn sync_dee_in(root: TestClient) -> (Reply, Reply) {
+  key = add_key(root)
+  plan = run_sync(script_with(key), dee_replaces_cy)
+  (key, plan)
+}
 
 test "the history has each purchase, grant and seat, with who changed it and why" {
   with_server(root => {
@@ -1027,6 +1075,71 @@ test "a change's time in the history is when it was made" {
     before = Clock.now()
     expect buy(root, "cad", 1).status() == 204
     expect time.parse(time_of(root, 2)) is some(at) and before <= at <= Clock.now()
+  })
+}
+
+test "a sync's entries in the history name its plan, and its key or its administrator" {
+  with_server(root => {
+    grant_cad_three_ways(root)
+    swap_bo_for_cy(root)
+    (key, plan) = sync_dee_in(root)
+    emptying = run_sync(root, empty_export)
+    expect summaries(root)[9..] == [
+      "cad freed cy left_group art",
+      "cad taken dee joined_group art",
+      "cad revoked group art",
+      "cad freed dee person_removed",
+    ]
+
+    history = root.get("/history")
+    for at in [9, 10] {
+      expect history.json_at("items.{at}.by")
+        == json.object().put("key", key.text_at("id")).put("label", "nightly").finish()
+      expect history.text_at("items.{at}.plan") == plan.text_at("id")
+    }
+
+    for at in [11, 12] {
+      expect history.json_at("items.{at}.by") == `{"administrator":"root"}`
+      expect history.text_at("items.{at}.plan") == emptying.text_at("id")
+    }
+  })
+}
+
+test "the history outlasts the people, groups, keys and administrators that it names" {
+  with_server(root => {
+    grant_cad_three_ways(root)
+    swap_bo_for_cy(root)
+    (key, _) = sync_dee_in(root)
+    for path in ["/people/ann", "/groups/art"] { expect root.delete(path).status() == 204 }
+    add_people(root, ["ann"])
+    all = summaries(root)
+    expect all[11..] == [
+      "cad revoked ann",
+      "cad freed ann person_removed",
+      "cad revoked group art",
+      "cad freed dee group_removed art",
+    ]
+    expect summaries(root, "person=ann") == [all[2], all[5], all[11], all[12]]
+
+    history = root.get("/history")
+    second = add_admin("second")
+    expect second.delete("/keys/{key.text_at("id")}").status() == 204
+    expect remove_admin(second, "root", password_of("second")).status() == 204
+    start([])
+    expect second.get("/history").body == history.body
+    expect second.get("/history?after={history.text_at("items.14.id")}").body == `{"items":[]}`
+  })
+}
+
+test "a plan from before the history began can be applied, and comes after the opening" {
+  with_upgraded_server(old_school, admin => {
+    // The previous version gave this id to this directory's plan, on these rows.
+    id = "097075d887cb909b0bcbad4d04999560ec8962b85a4ce728487034fa5c39fed2"
+    expect admin.post("/sync?plan={id}", cy_replaces_bo).status() == 200
+    expect summaries(admin)[5..] == ["cad freed bo left_group art", "cad taken cy joined_group art"]
+    expect time.parse(time_of(admin, 5)) is some(opened)
+      and time.parse(time_of(admin, 6)) is some(synced)
+      and opened < synced
   })
 }
 

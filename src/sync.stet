@@ -7,10 +7,13 @@ import server/verbs { Verbs }
 import ./access { Syncer }
 import ./directory { DirectoryChanges, Export }
 import ./directory_store
+import ./entries { Actor }
+import ./history_store
 import ./license { Shortage }
 import ./license_store
 import ./reconcile { Plan, Planner }
 import ./refusals
+import ./sync_keys
 
 // A whole directory is far larger than any other request.
 const options = http.Options { caller_kinds: access.syncer_kinds, max_body: 16 << 20 }
@@ -27,7 +30,10 @@ pub fn add_routes(edit router: http.Router<Text>) {
     group.with(reconcile_options, inner => inner.query("POST /reconcile", dry_reconcile))
 
     // A repeat finds its plan out of date, unless all of the changes have since been undone.
-    group.with(sync_options, inner => inner.change("POST /sync", apply_sync, key: :ignored))
+    group.with(
+      sync_options,
+      inner => inner.change_after("POST /sync", submit, apply_sync, key: :ignored),
+    )
   })
 }
 
@@ -41,20 +47,41 @@ fn dry_reconcile(_: Syncer, edit tx: Tx, exported: Export) -> Plan {
 // The id of the plan that a dry reconcile gave for the same directory.
 data Approved is http.Query { plan: Text }
 
-fn apply_sync(caller: Syncer, edit tx: Tx, approved: Approved, exported: Export) -> http.Response {
+data Submission { by: Actor, approved: Approved, exported: Export }
+
+// The library can't read a key's label inside a transaction, so this runs just before the sync's.
+fn submit(
+  caller: Syncer,
+  _: http.CallKey,
+  take approved: Approved,
+  take exported: Export,
+) -> Submission {
+  claim if succeeds {
+    result.approved == old approved and identical(result.exported, old exported)
+  }
+
+  by = match caller.key_id {
+    some(id) => sync_keys.actor(id)
+    none => db.snapshot(tx => access.administrator(edit tx, caller.id))
+  }
+
+  Submission { by, approved, exported }
+}
+
+fn apply_sync(caller: Syncer, edit tx: Tx, sent: Submission) -> http.Response {
   // It saves only what a dry reconcile would list now, and only if that's the plan that was
   // approved.
   claim never uses Db.write except [save]
-  claim before save(_, saved) {
-    last plan_for(_, exported) returned fresh
+  claim before save(_, _, saved) {
+    last plan_for(_, sent.exported) returned fresh
       and fresh == saved
-      and saved.id == approved.plan
+      and saved.id == sent.approved.plan
       and saved.shortages.is_empty()
       and save never called
   }
 
   // A key never revokes a group's grant, or saves any other plan that needs an administrator.
-  claim before save(_, saved) {
+  claim before save(_, _, saved) {
     caller.is_administrator
       or (saved.needs_administrator.is_empty() and not saved.revokes_group_grant())
   }
@@ -62,7 +89,7 @@ fn apply_sync(caller: Syncer, edit tx: Tx, approved: Approved, exported: Export)
   // It turns down no approved plan that fits and that the caller may apply, and fails unless all of
   // it was saved.
   claim after plan_for returned fresh {
-    fresh.id != approved.plan
+    fresh.id != sent.approved.plan
       or not fresh.shortages.is_empty()
       or not (caller.is_administrator or fresh.needs_administrator.is_empty())
       or save called
@@ -70,8 +97,8 @@ fn apply_sync(caller: Syncer, edit tx: Tx, approved: Approved, exported: Export)
 
   claim if succeeds { save returned _ }
 
-  plan = plan_for(edit tx, exported)
-  if plan.id != approved.plan {
+  plan = plan_for(edit tx, sent.exported)
+  if plan.id != sent.approved.plan {
     fail error.conflict(
       "The changes would differ from that plan's. Reconcile again.",
       code: "stale_plan",
@@ -89,13 +116,13 @@ fn apply_sync(caller: Syncer, edit tx: Tx, approved: Approved, exported: Export)
     fail refusals.needs_administrator(plan.needs_administrator)
   }
 
-  save(edit tx, plan)
+  save(edit tx, sent.by, plan)
   http.json(200, json.encode(plan))
 }
 
 // The licenses follow the memberships, and have to let go of a person or a group before it's
 // removed.
-fn save(edit tx: Tx, plan: Plan) {
+fn save(edit tx: Tx, by: Actor, plan: Plan) {
   // Each write has the plan's own lists, and none is left out.
   spec listed = plan.directory
   claim before directory_store.put_synced_people(_, names) {
@@ -129,6 +156,7 @@ fn save(edit tx: Tx, plan: Plan) {
     license_store.change_coverage,
     directory_store.remove_groups,
     directory_store.remove_people,
+    history_store.record_sync,
   ]
 
   DirectoryChanges { people, groups, members } = plan.directory
@@ -143,6 +171,7 @@ fn save(edit tx: Tx, plan: Plan) {
 
   directory_store.remove_groups(edit tx, groups.removed)
   directory_store.remove_people(edit tx, people.removed)
+  history_store.record_sync(edit tx, by, updates, plan)
 }
 
 fn plan_for(edit tx: Tx, exported: Export) -> Plan {

@@ -10,6 +10,7 @@ import server/idempotency_sql
 import server/members
 import server/verbs { Verbs }
 import ./access { Admin, accounts }
+import ./entries { Actor }
 
 // The keys belong to the script and not to whoever made them, so a new password doesn't stop the
 // sync, and any administrator can revoke one.
@@ -50,4 +51,11 @@ fn add_key(caller: SignedIn<Text>, request: Request, new: NewKey) -> Response {
 fn revoke_key(_: Admin, id: Text) {
   if not api_keys_sql.list_device_keys(device).any(key => key.id == id) { fail error.not_found() }
   db.transaction(tx => api_keys_sql.revoke_device_keys(edit tx, device, id))
+}
+
+// Fails with 401 if the key has been revoked since its request was sent.
+pub fn actor(id: Text) -> Actor {
+  keys = api_keys_sql.list_device_keys(device)
+  key = keys.first_where(key => key.id == id) else fail error.new(401, "sign in to do this")
+  Actor { key: id, label: key.label }
 }
