@@ -24,11 +24,12 @@ pub data Person is Json, Row { name: Text, source: Source }
 
 pub fn people() -> sql.Rows<Person> { "select name, source from {People.rows()}" }
 
-pub fn check_person(edit tx: Tx, name: Str) {
-  if tx.one<Text>("select name from {People.rows()} where name = {name}") is none {
-    fail error.new(404, "No person has that name.", code: "unknown_person")
-  }
+pub fn find_person(edit tx: Tx, name: Str) -> Person {
+  tx.one<Person>("select * from {people()} where name = {name}")
+    else fail error.new(404, "No person has that name.", code: "unknown_person")
 }
+
+pub fn check_person(edit tx: Tx, name: Str) { _ = find_person(edit tx, name) }
 
 pub fn add_person(edit tx: Tx, name: Name) {
   added = tx.execute_and_count(

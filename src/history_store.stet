@@ -143,7 +143,8 @@ pub fn page(product: Str?, person: Str?, after: Int, limit: Int) -> Page<ListedE
   if product is some(name) { batches = batches.where("product = {name}") }
 
   var items = if person is some(name) {
-    entries_naming(name, batches, after, limit + 1)
+    named = entries_naming(name, batches)
+    db.all<ListedEntry>("select * from {named} where id > {after} order by id limit {limit + 1}")
   } else {
     entries_in(batches, after, limit + 1)
   }
@@ -177,19 +178,26 @@ fn entries_in(batches: sql.Rows<Batches>, after: Int, limit: Int) -> List<Listed
 }
 
 // One person has few entries, so this starts from those. The inner `limit` holds Postgres to that.
-fn entries_naming(
-  person: Str,
-  batches: sql.Rows<Batches>,
-  after: Int,
-  limit: Int,
-) -> List<ListedEntry> {
-  db.all<ListedEntry>("""
+fn entries_naming(person: Str, batches: sql.Rows<Batches>) -> sql.Rows<ListedEntry> {
+  """
     select first_id + position as id, at, actor, product, event, seats, person, group_name, why, plan
     from {Entries.rows()}, lateral (
       select first_id, at, actor, plan from {batches}
       where history_batch.id = history_entry.batch limit 1
     ) batch
-    where person = {person} and first_id + position > {after}
-    order by 1 limit {limit}
+    where person = {person}
+    """
+}
+
+// ## Looking things up
+
+data LastTaken is Row { product: Text, at: Moment? }
+
+// Returns when this person last took a seat of each product.
+pub fn last_taken(edit tx: Tx, person: Str) -> Map<Text, Moment> {
+  found = tx.all<LastTaken>("""
+    select product, max(at) filter (where event = 'taken') as at
+    from {entries_naming(person, Batches.rows().read_only())} group by product
     """)
+  Map.of_pairs(found.filter_map(last => (last.product, try last.at)))
 }

@@ -47,9 +47,12 @@ pub fn products() -> sql.Rows<Product> {
 // A seat's holder, with the direct grant and the groups that cover them.
 pub data Holder is Json, Row { person: Text, is_direct: Bool, groups: List<Text> }
 
-pub fn holders_of(product: Str) -> sql.Rows<Holder> {
+pub data CoveredSeat is Row { product: Text, holder: Holder }
+
+fn covered_seats() -> sql.Rows<CoveredSeat> {
   """
     select
+      product,
       person,
       exists (
         select 1 from {PersonGrants.rows()}
@@ -61,8 +64,16 @@ pub fn holders_of(product: Str) -> sql.Rows<Holder> {
         where group_grant.product = seat.product and membership.person = seat.person
         order by group_name
       ) as groups
-    from {Seats.rows()} where product = {product}
+    from {Seats.rows()}
     """
+}
+
+pub fn holders_of(product: Str) -> sql.Rows<Holder> {
+  "select person, is_direct, groups from {covered_seats()} where product = {product}"
+}
+
+pub fn seats_of(edit tx: Tx, person: Str) -> List<CoveredSeat> {
+  tx.all<CoveredSeat>("select * from {covered_seats()} where person = {person}")
 }
 
 pub fn product_names(edit tx: Tx) -> List<Text> {

@@ -1143,6 +1143,32 @@ test "a plan from before the history began can be applied, and comes after the o
   })
 }
 
+// ## Looking things up in the history
+
+test "a person's page has their groups and seats, each since it was last taken" {
+  with_server(root => {
+    grant_cad_three_ways(root)
+    expect root.get("/people/ann").body
+      == `{"name":"ann","source":"manual","groups":["art","it"],"seats":[`
+        + `{"product":"cad","is_direct":true,"groups":["art","it"],"since":"`
+        + time_of(root, 3)
+        + `"}]}`
+
+    // Ann's seat outlasts the grant that it was taken for, and bo takes his a second time.
+    swap_bo_for_cy(root)
+    expect root.get("/people/ann").text_at("seats.0.since") == time_of(root, 3)
+    expect root.get("/people/bo").json_at("seats") == "[]"
+    expect buy(root, "cad", 1).status() == 204 and join(root, "it", "bo").status() == 204
+    expect root.get("/people/bo").text_at("seats.0.since") == time_of(root, 11)
+
+    expect root.delete("/people/ann").status() == 204
+    expect root.get("/people/ann").text_at("code") == "unknown_person"
+    add_people(root, ["ann"])
+    expect root.get("/people/ann").body == `{"name":"ann","source":"manual","groups":[],"seats":[]}`
+    expect root.get("/people/nobody").status() == 404
+  })
+}
+
 // ## Races and faults
 
 test "when several people are given the last seat at once, one gets it" {

@@ -5,7 +5,7 @@ import server/http
 import server/owned
 import server/verbs { Verbs }
 import ./access { Admin }
-import ./directory { RosterChanges }
+import ./directory { RosterChanges, Source }
 import ./directory_store { Person }
 import ./history_store
 import ./license { Grantees }
@@ -15,6 +15,7 @@ import ./names { Name }
 pub fn add_routes(edit router: http.Router<Text>) {
   router.read("GET /people", list_people)
   router.change("POST /people", add_person)
+  router.query("GET /people/:person", show_person)
   router.change("DELETE /people/:person", remove_person)
 }
 
@@ -27,6 +28,28 @@ data NewPerson is Json { name: Name }
 fn add_person(_: Admin, edit tx: Tx, new: NewPerson) -> http.Response {
   directory_store.add_person(edit tx, new.name)
   http.empty(201)
+}
+
+data HeldSeat is Json { product: Text, is_direct: Bool, groups: List<Text>, since: Moment }
+data Profile is Json { name: Text, source: Source, groups: List<Text>, seats: List<HeldSeat> }
+
+fn show_person(_: Admin, edit tx: Tx, person: Name) -> Profile {
+  found = directory_store.find_person(edit tx, person)
+  groups = directory_store.groups_of(edit tx, person).sorted()
+  taken = history_store.last_taken(edit tx, person)
+  seats = license_store.seats_of(edit tx, person).map(seat => HeldSeat {
+    product: seat.product,
+    is_direct: seat.holder.is_direct,
+    groups: seat.holder.groups.sorted(),
+    since: taken.get(seat.product) else panic("the history has every seat that's held"),
+  })
+
+  Profile {
+    name: found.name,
+    source: found.source,
+    groups,
+    seats: seats.sorted_by(seat => seat.product[..]),
+  }
 }
 
 fn remove_person(admin: Admin, edit tx: Tx, person: Name) {
