@@ -13,6 +13,9 @@ import ./entries { Actor, Entry, Event }
 import ./license { Update }
 import ./reconcile { Plan, Reason }
 
+type Start {}
+Start is tables.Shared { name = "history_start" }
+
 type Batches {}
 Batches is tables.Shared { name = "history_batch" }
 
@@ -191,6 +194,10 @@ fn entries_naming(person: Str, batches: sql.Rows<Batches>) -> sql.Rows<ListedEnt
 
 // ## Looking things up
 
+pub fn began_at(edit tx: Tx) -> Moment {
+  row.required(tx.one<Moment>("select at from {Start.rows()}"))
+}
+
 data LastTaken is Row { product: Text, at: Moment? }
 
 // Returns when this person last took a seat of each product.
@@ -200,4 +207,48 @@ pub fn last_taken(edit tx: Tx, person: Str) -> Map<Text, Moment> {
     from {entries_naming(person, Batches.rows().read_only())} group by product
     """)
   Map.of_pairs(found.filter_map(last => (last.product, try last.at)))
+}
+
+data SeatEvent is Row { person: Text, is_taken: Bool, at: Moment }
+
+// Each time that a seat of this product was taken or freed, up to and including `until`.
+fn seat_events(product: Str, until: Moment) -> sql.Rows<SeatEvent> {
+  """
+    select person, event = 'taken' as is_taken, at
+    from {Entries.rows()}, lateral (
+      select at from {Batches.rows()} where history_batch.id = history_entry.batch limit 1
+    ) batch
+    where product = {product} and event in ('freed', 'taken') and person is not null
+      and at <= {until}
+    """
+}
+
+pub data PastHolder is Json, Row { person: Text, since: Moment }
+
+pub fn holders_at(product: Str, moment: Moment) -> sql.Rows<PastHolder> {
+  """
+    select person, max(at) as since from {seat_events(product, moment)}
+    group by person having max(at) filter (where is_taken) = max(at)
+    """
+}
+
+pub data Usage is Json, Row { purchased: Int, assigned: Int, peak: Int, people: Int }
+
+// A change frees its seats before it takes any, so the peak is never partway through one.
+pub fn usage(edit tx: Tx, product: Str, from: Moment, to: Moment) -> Usage {
+  batches = Batches.rows().where("product = {product} and at <= {to}")
+  row.required(tx.one<Usage>("""
+    select
+      coalesce((select purchased from {batches} order by last_id desc limit 1), 0) as purchased,
+      coalesce((select assigned from {batches} order by last_id desc limit 1), 0) as assigned,
+      greatest(
+        (select assigned from {batches} where at <= {from} order by last_id desc limit 1),
+        (select max(assigned) from {batches} where at > {from}),
+        0
+      ) as peak,
+      (select count(*) from (
+        select person from {seat_events(product, to)} group by person
+        having max(at) > {from} or max(at) filter (where is_taken) = max(at)
+      ) holder) as people
+    """))
 }

@@ -1,6 +1,7 @@
 // The refusals whose messages have values in them, and the reply that every failure gets.
 import error
 import json
+import time
 import server/http
 import ./directory { UnlistedMember }
 import ./license { Shortage }
@@ -33,6 +34,12 @@ pub fn needs_administrator(risks: [Risk]) -> error.Error {
     `Only an administrator can apply this plan, since it removes {removed}.`,
     [("removed", risks.map(harm_of).join(", and "))],
   )
+}
+
+pub fn before_history(began_at: Moment) -> error.Error {
+  error.with_sentence(error.conflict(code: "before_history"), `The history begins at {moment}.`, [
+    ("moment", time.format(began_at)),
+  ])
 }
 
 // An error's own message is logged, so names travel beside it as a sentence's values.
