@@ -1470,6 +1470,49 @@ fn expect_same_state(admin: TestClient, expected: Model) {
     expect admin.get("/products/{product}").body
       == json.encode(expected.listed_products()[Int(product)])
   }
+
+  expect summaries(admin) == expected.past.flat_map(change => change.entries)
+}
+
+// Expects each change to have an author and a later time, and returns those times.
+fn times_of_changes(admin: TestClient, expected: Model) -> List<Moment> {
+  history = json.parse(admin.get("/history").body)
+  entries = history.at("items").items().map(entry => entry)
+  var times = List<Moment>(), first = 0
+  for change in expected.past {
+    at = entries[first].at("at").decode<Moment>()
+    expect times.all(earlier => earlier < at)
+    for entry in entries[first..first + change.entries.size] {
+      expect entry.at("at").decode<Moment>() == at
+      expect (entry.at("by").at("key").opt_text() is not none) == (change.action is :sync_by_key(_))
+      expect (entry.at("plan").opt_text() is not none)
+        == (change.action is :sync(_) | :sync_by_key(_))
+    }
+
+    times.push(at)
+    first += change.entries.size
+  }
+
+  times
+}
+
+fn expect_same_lookups(admin: TestClient, expected: Model) {
+  times = times_of_changes(admin, expected)
+  for person in expected.people {
+    expect admin.get("/people/{person}").body == json.encode(expected.profile(person, times))
+  }
+
+  // The spans are single moments, pairs of changes, and all that came after a change.
+  for product in Product.all {
+    for last, at in times {
+      expect holders_at(admin, time.format(at), product.name).json_at("items")
+        == json.encode(expected.holders_after(last, product, times))
+      for (from, to) in [(last, last), (max(last - 1, 0), last), (last, times.size - 1)] {
+        expect usage(admin, time.format(times[from]), time.format(times[to]), product.name).body
+          == json.encode(expected.usage(from, to, product))
+      }
+    }
+  }
 }
 
 type Actions = List<Action> where it.size <= 16
@@ -1519,6 +1562,8 @@ test "the server agrees with the model" (actions: Actions, last: Listing) {
       act_on_both(admin, edit expected, action)
       expect_same_state(admin, expected)
     }
+
+    expect_same_lookups(admin, expected)
   })
 }
 

@@ -58,6 +58,7 @@ pub data Model {
   group_grants: Set<(Product, Group)> = Set(),
   person_grants: Set<(Product, Person)> = Set(),
   purchased: [Int; 2] = [0, 0],
+  past: List<PastChange> = [],
 }
 
 pub fn Model.groups_covering(self, product: Product, person: Person) -> List<Group> {
@@ -90,7 +91,13 @@ pub fn Model.act(edit self, action: Action) -> Int {
   next = @after(action)
   if Product.all.any(product => next.is_short_of(product)) { return 409 }
   if action is :sync_by_key(listing) and not @needs_administrator(listing).is_empty() { return 403 }
+  entries = Product.all.flat_map(product => @entries_for(action, next, product))
   self = next
+  if not entries.is_empty() {
+    holders = Product.all.map(product => @holders(product))
+    @past.push(PastChange { action, entries, purchased: @purchased, holders })
+  }
+
   status
 }
 
@@ -302,4 +309,114 @@ pub type Outcome = applied | stale_plan | not_enough_seats
 pub fn Model.apply_reviewed(edit self, reviewed: Changes, listing: Listing) -> Outcome {
   if @changes_for(listing) != reviewed { return :stale_plan }
   if @act(:sync(listing)) == 200 { :applied } else { :not_enough_seats }
+}
+
+// ## What the history should show
+
+// `purchased` and `holders` are by product, and as the change left them.
+pub data PastChange {
+  action: Action,
+  entries: List<Text>,
+  purchased: [Int; 2],
+  holders: List<List<Person>>,
+}
+
+// Each entry is written as `summary_of` in main.tests does.
+fn Model.entries_for(self, action: Action, next: Model, product: Product) -> List<Text> {
+  var entries = List<Text>()
+  bought = next.purchased[Int(product)] - @purchased[Int(product)]
+  if bought > 0 { entries.push("bought {bought}") }
+  if bought < 0 { entries.push("retired {-bought}") }
+  entries += @grantees_not_in(next, product).map(grantee => "revoked {grantee}")
+  entries += next.grantees_not_in(self, product).map(grantee => "granted {grantee}")
+
+  (held, holds) = (@holders(product), next.holders(product))
+  for person in held.filter(person => not holds.has(person)) {
+    why = match action {
+      :revoke_person(_, _) => "revoked"
+      :revoke_group(_, group) => "revoked {group}"
+      else => words_of(@why_freed(next, product, person))
+    }
+
+    entries.push("freed {person} {why}")
+  }
+
+  for person in holds.filter(person => not held.has(person)) {
+    why = match action {
+      :grant_person(_, _) => "granted"
+      :grant_group(_, group) => "granted {group}"
+      else => next.groups_covering(product, person).map(group => "joined_group {group}").join(" ")
+    }
+
+    entries.push("taken {person} {why}")
+  }
+
+  entries.map(entry => "{product} {entry}")
+}
+
+fn Model.grantees_not_in(self, other: Model, product: Product) -> List<Text> {
+  (groups, people) =
+    (@group_grants.difference(other.group_grants), @person_grants.difference(other.person_grants))
+  Group.all.filter(group => groups.has((product, group))).map(group => "group {group}")
+    + Person.all.filter(person => people.has((product, person))).map(person => "{person}")
+}
+
+fn words_of(reasons: [Reason]) -> Text {
+  reasons
+    .map(why => if why.group is some(group) { "{why.reason} {group}" } else { why.reason })
+    .join(" ")
+}
+
+// In these, a change is known by its place in `past`, and `times` has each one's time.
+
+pub data PastHolder is Json { person: Person, since: Moment }
+
+pub fn Model.holders_after(
+  self,
+  change: Int,
+  product: Product,
+  times: [Moment],
+) -> List<PastHolder> {
+  @past[change].holders[Int(product)].map(person => {
+    var first = change
+    while first > 0 and @past[first - 1].holders[Int(product)].has(person) { first -= 1 }
+    PastHolder { person, since: times[first] }
+  })
+}
+
+pub data Usage is Json { purchased: Int, assigned: Int, peak: Int, people: Int }
+
+pub fn Model.usage(self, first: Int, last: Int, product: Product) -> Usage {
+  holders = @past[first..last + 1].map(change => change.holders[Int(product)])
+  Usage {
+    purchased: @past[last].purchased[Int(product)],
+    assigned: holders[last - first].size,
+    peak: holders.map(people => people.size).max() else 0,
+    people: Person.all.count(person => holders.any(people => people.has(person))),
+  }
+}
+
+pub data HeldSeat { product: Product, is_direct: Bool, groups: List<Group>, since: Moment }
+
+pub data Profile is Json {
+  name: Person,
+  source: Source,
+  groups: List<Group>,
+  seats: List<HeldSeat>,
+}
+
+pub fn Model.profile(self, person: Person, times: [Moment]) -> Profile {
+  seats = Product.all.filter_map(product => {
+    holders = @holders_after(@past.size - 1, product, times)
+    since = (try holders.first_where(holder => holder.person == person)).since
+    is_direct = @person_grants.has((product, person))
+    HeldSeat { product, is_direct, groups: @groups_covering(product, person), since }
+  })
+
+  Profile {
+    name: person,
+    source: if @synced_people.has(person) { :sync } else { :manual },
+    groups: Group.all.filter(group => @members.has((group, person))),
+    seats,
+  }
 }
