@@ -1078,6 +1078,15 @@ test "a change's time in the history is when it was made" {
   })
 }
 
+test "each change is later than the last in the history, even if the clock has gone back" {
+  ahead: Sql = "select setval('history_last_micros', 4070908800000000)"  // the start of 2099
+  with_server_on(database.Migrations.steps, [ahead], root => {
+    for product in ["paint", "cad"] { add_product(root, product, 1) }
+    expect listed(root, "/history", "at")
+      == ["2099-01-01T00:00:00.000001Z", "2099-01-01T00:00:00.000002Z"]
+  })
+}
+
 test "a sync's entries in the history name its plan, and its key or its administrator" {
   with_server(root => {
     grant_cad_three_ways(root)
@@ -1333,6 +1342,35 @@ test "a key's sync never revokes a grant that's made as it removes the group" {
     expect (statuses == [200, 404] and granted == "[]")
       or (statuses == [409, 204] and granted == `["art"]`)
   })
+}
+
+test "a reader who follows the history gets each entry once, however changes overlap" {
+  set_time_limit(5m)
+  with_server(admin => {
+    set_up_school(admin)
+    add_product(admin, "paint", 1)
+    plan = admin.post("/reconcile", cy_replaces_bo)
+    seen = simulate(only: [], () => tasks.map_index(3, at => {
+      if at == 0 { expect apply(admin, plan, cy_replaces_bo).status() == 200 }
+      if at == 1 { expect buy(admin, "paint", 2).status() == 204 }
+      if at == 2 { followed(admin, [], rounds: 4) } else { [] }
+    }))
+
+    all = followed(admin, seen[2], rounds: 1)
+    expect all.size == 8 and all == followed(admin, [], rounds: 1)
+  })
+}
+
+// Asks for the entries after the last of `seen`, and returns all that it has seen by the end.
+fn followed(admin: TestClient, take seen: List<(Text, Text)>, rounds: Int) -> List<(Text, Text)> {
+  for _ in 0..rounds {
+    page = admin.get("/history?after={seen.last()?.0 else ""}")
+    for at in 0..page.int_at("items.size") {
+      seen.push((page.text_at("items.{at}.id"), page.json_at("items.{at}")))
+    }
+  }
+
+  seen
 }
 
 test "a sync is saved whole or not at all, whatever fails" {

@@ -6,12 +6,11 @@ for each of them. A count shows that at a size where a timing wouldn't.
 """
 import os
 import shutil
-import subprocess
 import sys
 import time
 
 sys.dont_write_bytecode = True
-from service import server
+from service import server, sql
 
 STAFF = 4000
 SMALL = 300  # how many small groups there are, and how many small products
@@ -20,11 +19,6 @@ MOST_READS_PER_ROW = 20
 # Only the large tables' reads count, since scanning one of a page or two is as quick as an index.
 LARGE_TABLES = ["person", "membership", "person_grant", "seat"]
 TABLES = LARGE_TABLES + ["staff_group", "product", "purchase", "group_grant"]
-
-
-def sql(statement):
-    command = ["psql", "-XAtq", os.environ["DATABASE_URL"], "-c", statement]
-    return subprocess.run(command, check=True, stdout=subprocess.PIPE, text=True).stdout.strip()
 
 
 def rows_read():

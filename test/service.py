@@ -3,11 +3,18 @@ import contextlib
 import json
 import os
 import subprocess
+import threading
 import time
 import urllib.error
 import urllib.request
+from concurrent.futures import ThreadPoolExecutor
 
 PASSWORD = "a password for scripts"
+
+
+def sql(statement):
+    command = ["psql", "-XAtq", os.environ["DATABASE_URL"], "-c", statement]
+    return subprocess.run(command, check=True, stdout=subprocess.PIPE, text=True).stdout.strip()
 
 
 class Client:
@@ -41,6 +48,36 @@ class Client:
     def add_product(self, name, seats):
         self.ok("POST", "/products", {"name": name})
         self.ok("POST", f"/products/{name}/purchases", {"seats": seats})
+
+    def pages(self, path, query=""):
+        """Yields each item of a list."""
+        after = ""
+        while after is not None:
+            page = self.ok("GET", f"{path}?{query}&after={after}")
+            yield from page["items"]
+            after = page.get("next")
+
+
+@contextlib.contextmanager
+def follower(admin):
+    """Yields a list of the history's entries, which it fills by sending the last id that it saw."""
+    seen, is_over = [], threading.Event()
+
+    def follow():
+        while True:
+            was_over = is_over.is_set()
+            items = admin.ok("GET", f"/history?after={seen[-1]['id'] if seen else ''}")["items"]
+            seen.extend(items)
+            if was_over and not items:
+                return
+
+    with ThreadPoolExecutor(1) as pool:
+        following = pool.submit(follow)
+        try:
+            yield seen
+        finally:
+            is_over.set()
+        following.result()
 
 
 @contextlib.contextmanager
