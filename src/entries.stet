@@ -27,8 +27,37 @@ pub data Entry {
   why: List<Reason>? = none,
 }
 
+spec fn is_of_purchase(entry: Entry, bought: Int) -> Bool {
+  entry.seats is some(seats)
+    and seats > 0
+    and ((entry == Entry { event: :bought, seats } and seats == bought)
+      or (entry == Entry { event: :retired, seats } and seats == -bought))
+}
+
+spec fn is_of_grant(entry: Entry, event: Event, groups: [Text], people: [Text]) -> Bool {
+  (any group in groups { entry == Entry { event, group } })
+    or any person in people { entry == Entry { event, person } }
+}
+
+// So a replay frees a leaver's seat before it gives that to a newcomer, and stays within the limit.
+spec fn is_in_order(entries: [Entry]) -> Bool {
+  every later in 0..entries.size {
+    every earlier in 0..later { Int(entries[earlier].event) <= Int(entries[later].event) }
+  }
+}
+
 // A change by hand has the same reason for every seat that it moves.
 pub fn by_hand(difference: Difference, why: List<Reason>) -> List<Entry> {
+  claim is_in_order(result)
+  claim every entry: Entry {
+    result.has(entry)
+      == (is_of_purchase(entry, difference.bought)
+        or is_of_grant(entry, :revoked, difference.revoked.groups, difference.revoked.people)
+        or is_of_grant(entry, :granted, difference.granted.groups, difference.granted.people)
+        or (any person in difference.seats.freed { entry == Entry { event: :freed, person, why } })
+        or any person in difference.seats.taken { entry == Entry { event: :taken, person, why } })
+  }
+
   of_purchase(difference.bought)
     + of_grants(:revoked, difference.revoked)
     + of_grants(:granted, difference.granted)
@@ -37,6 +66,25 @@ pub fn by_hand(difference: Difference, why: List<Reason>) -> List<Entry> {
 }
 
 pub fn of_sync(listed: ProductChanges) -> List<Entry> {
+  claim is_in_order(result)
+
+  // There's one entry for each thing that the plan lists, and no other.
+  claim result.size
+    == listed.revoked_from_groups.size
+      + listed.revoked_from_people.size
+      + listed.freed.size
+      + listed.taken.size
+  claim every entry: Entry {
+    result.has(entry)
+      == (is_of_grant(entry, :revoked, listed.revoked_from_groups, listed.revoked_from_people)
+        or (any seat in listed.freed {
+          entry == Entry { event: :freed, person: seat.person, why: seat.why }
+        })
+        or any seat in listed.taken {
+          entry == Entry { event: :taken, person: seat.person, why: seat.why }
+        })
+  }
+
   revoked = GrantChanges { groups: listed.revoked_from_groups, people: listed.revoked_from_people }
   of_grants(:revoked, revoked)
     + listed.freed.map(seat => Entry { event: :freed, person: seat.person, why: seat.why })

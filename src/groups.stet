@@ -34,6 +34,11 @@ fn add_group(_: Admin, edit tx: Tx, new: NewGroup) -> http.Response {
 }
 
 fn remove_group(admin: Admin, edit tx: Tx, group: Name) {
+  claim if succeeds {
+    last license_store.change_coverage returned made
+      and history_store.record_by_hand(_, _, made) returned _
+  }
+
   directory_store.check_group(edit tx, group)
   updates = license_store.change_coverage(edit tx, [], Grantees.of_group(group))
   directory_store.remove_groups(edit tx, [copy group])
@@ -48,6 +53,10 @@ fn list_members(_: Admin, edit tx: Tx, group: Name, paging: owned.Wanted<1000>) 
 fn add_member(admin: Admin, edit tx: Tx, group: Name, person: Name) {
   // If any product refuses, so does the route, which undoes the membership and the other products.
   claim if succeeds { license_store.change_coverage returned _ }
+  claim if succeeds {
+    last license_store.change_coverage returned made
+      and history_store.record_by_hand(_, _, made) returned _
+  }
 
   directory_store.check_group(edit tx, group)
   directory_store.check_person(edit tx, person)
@@ -56,6 +65,11 @@ fn add_member(admin: Admin, edit tx: Tx, group: Name, person: Name) {
 }
 
 fn remove_member(admin: Admin, edit tx: Tx, group: Name, person: Name) {
+  claim if succeeds {
+    last license_store.change_coverage returned made
+      and history_store.record_by_hand(_, _, made) returned _
+  }
+
   directory_store.check_group(edit tx, group)
   directory_store.check_person(edit tx, person)
   updates = license_store.change_coverage(edit tx, [RosterChanges.leaving(group, person)])

@@ -77,8 +77,12 @@ fn parse_time(text: Str) -> Timestamp? {
     if e is not :too_large { return none }
 
     // Its offset takes it past the years 0 to 9999, and no change is made that far off.
-    parse_time(
-      if text.starts_with("9") { "9999-12-31T23:59:59.999999999Z" } else { "0000-01-01T00:00:00Z" }
-    )
+    nearest = if text.starts_with("9") {
+      "9999-12-31T23:59:59.999999999Z"
+    } else {
+      "0000-01-01T00:00:00Z"
+    }
+
+    Timestamp.parse(nearest) catch _ { panic("both of those are times") }
   }
 }

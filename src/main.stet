@@ -34,6 +34,20 @@ claim never uses directory_store.remove_members except [license_store.change_cov
 // Purchases, grants and seats are only saved by way of `License.apply`.
 claim never uses db_group.update except [license_store.update]
 
+// Each of the routes' functions that's listed here claims to pass what it changed to the history.
+claim never uses license_store.update except [
+  license_store.change_coverage,
+  products.update_license,
+]
+
+claim never uses license_store.change_coverage except [
+  groups.add_member,
+  groups.remove_member,
+  groups.remove_group,
+  people.remove_person,
+  sync.save,
+]
+
 // An account is only removed by another administrator, who remains.
 claim never uses members.remove_account except [admins.remove_other]
 

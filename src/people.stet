@@ -53,6 +53,11 @@ fn show_person(_: Admin, edit tx: Tx, person: Name) -> Profile {
 }
 
 fn remove_person(admin: Admin, edit tx: Tx, person: Name) {
+  claim if succeeds {
+    last license_store.change_coverage returned made
+      and history_store.record_by_hand(_, _, made) returned _
+  }
+
   directory_store.check_person(edit tx, person)
   groups = directory_store.groups_of(edit tx, person)
   left = groups.map(group => RosterChanges.leaving(group, person))

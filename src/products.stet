@@ -81,6 +81,10 @@ fn revoke_from_group(admin: Admin, edit tx: Tx, product: Name, group: Name) {
 }
 
 fn update_license(edit tx: Tx, admin: Admin, product: Name, change: Change, why: List<Reason>) {
+  claim if succeeds {
+    last license_store.update returned made and history_store.record_by_hand(_, _, made) returned _
+  }
+
   license_store.check_product(edit tx, product)
   updates = license_store.update(edit tx, [copy product], change)
   history_store.record_by_hand(edit tx, admin, updates, why)

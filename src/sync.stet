@@ -150,6 +150,15 @@ fn save(edit tx: Tx, by: Actor, plan: Plan) {
       and directory_store.remove_people returned _
   }
 
+  // The history gets the plan, once that's known to be what changed.
+  claim if succeeds { history_store.record_sync returned _ }
+  claim before history_store.record_sync(_, _, recorded_updates, recorded_plan) {
+    recorded_plan == plan
+      and last license_store.change_coverage returned made
+      and identical(made, recorded_updates)
+      and plan.lists_just(made)
+  }
+
   claim never uses Db.write except [
     directory_store.put_synced_people,
     directory_store.put_synced_groups,
