@@ -223,12 +223,16 @@ fn seat_events(product: Str, until: Moment) -> sql.Rows<SeatEvent> {
     """
 }
 
+// This is about one person's events. Postgres would expect an `=` to match almost nobody, and so
+// would sort all of a product's events for each page of holders.
+const still_holds: Sql = "count(*) filter (where is_taken) > count(*) filter (where not is_taken)"
+
 pub data PastHolder is Json, Row { person: Text, since: Moment }
 
 pub fn holders_at(product: Str, moment: Moment) -> sql.Rows<PastHolder> {
   """
     select person, max(at) as since from {seat_events(product, moment)}
-    group by person having max(at) filter (where is_taken) = max(at)
+    group by person having {still_holds}
     """
 }
 
@@ -248,7 +252,7 @@ pub fn usage(edit tx: Tx, product: Str, from: Moment, to: Moment) -> Usage {
       ) as peak,
       (select count(*) from (
         select person from {seat_events(product, to)} group by person
-        having max(at) > {from} or max(at) filter (where is_taken) = max(at)
+        having max(at) > {from} or {still_holds}
       ) holder) as people
     """))
 }
