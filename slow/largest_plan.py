@@ -1,12 +1,13 @@
 #!/usr/bin/env python3
 """Finds the largest plan that a dry reconcile has room for, and applies it.
 
-It takes about ten minutes, so run it by hand:
+It takes about fifteen minutes, so run it by hand:
     stet build && DATA=$(mktemp -d) PROGRAM=tmp/main PORT=8090 kit/bin/with-database slow/largest_plan.py
 """
 import bisect
 import os
 import sys
+import time
 
 sys.dont_write_bytecode = True
 sys.path.append(os.path.join(os.path.dirname(__file__), "..", "test"))
@@ -14,6 +15,39 @@ from service import server
 
 PRODUCTS = [f"tool{number}" for number in range(63)]
 MOST_STAFF = 140_000
+
+
+def timed_sync(admin, directory):
+    plan = admin.ok("POST", "/reconcile", directory)
+    began = time.monotonic()
+    assert admin.ok("POST", f"/sync?plan={plan['id']}", directory) == plan
+    print(f"that took {time.monotonic() - began:.0f} s", flush=True)
+    return plan
+
+
+def apply_plan_with_most_reasons(admin):
+    """All of this plan is in the `why` of one product's seats, which the history has to copy."""
+    groups = [str(number).ljust(254, "x") for number in range(2000)]
+    for group in groups:
+        admin.ok("POST", "/groups", {"name": group})
+        admin.ok("PUT", f"/products/{PRODUCTS[0]}/groups/{group}")
+
+    def directory(staff):
+        people = [f"{number:x}" for number in range(staff)]
+        return {"people": people, "groups": dict.fromkeys(groups, people)}
+
+    def is_too_large(staff):
+        status, _ = admin.call("POST", "/reconcile", directory(staff))
+        assert status in (200, 507), status
+        return status == 507
+
+    sizes = range(100, 1500, 10)
+    fitting = bisect.bisect(sizes, False, key=is_too_large)
+    assert 0 < fitting < len(sizes), fitting
+    print(f"applying {sizes[fitting - 1] * len(groups):,} reasons", flush=True)
+    [listed] = timed_sync(admin, directory(sizes[fitting - 1]))["products"]
+    seat = listed["taken"][-1]
+    assert admin.ok("GET", f"/history?person={seat['person']}")["items"][-1]["why"] == seat["why"]
 
 
 def apply_largest_plan(admin, people):
@@ -34,7 +68,7 @@ def apply_largest_plan(admin, people):
     assert 25 <= most < len(PRODUCTS), most
     print(f"applying {most * len(people):,} seats", flush=True)
     grant_first(most)
-    admin.sync(directory)
+    timed_sync(admin, directory)
     assigned = [product["assigned"] for product in admin.ok("GET", "/products?limit=1000")["items"]]
     assert sum(assigned) == most * len(people)
 
@@ -50,3 +84,4 @@ with server(int(os.environ["PORT"])) as admin:
     # The longest names cost the most for each seat, and ordinary ones allow the most seats.
     apply_largest_plan(admin, [str(number).ljust(254, "x") for number in range(30_000)])
     apply_largest_plan(admin, [f"person.{number}@ict.example.org" for number in range(MOST_STAFF)])
+    apply_plan_with_most_reasons(admin)
