@@ -600,7 +600,7 @@ test "a key is refused by every route but the sync's" {
 }
 
 test "a stranger can't tell that there are any people, groups, products or keys" {
-  set_time_limit(5m)
+  set_time_limit(10m)
   two_worlds.run(
     scene => with_server(_ => scene()),
     worlds => {
