@@ -1,7 +1,7 @@
 // The database and its tables.
 import settings
 import server/api_keys_sql
-import server/db
+import server/db { Tx }
 import server/db_group
 import server/idempotency_sql
 import server/members_sql
@@ -23,6 +23,12 @@ fn preferring_indexes(url: settings.Postgres) -> settings.Postgres {
   // A pooler doesn't keep a session's settings, so there they have to be the role's (README.md).
   if url.options.has(("pgbouncer", "true")) { return url }
   url.with_setting("enable_seqscan", "off").with_setting("jit", "off")
+}
+
+// Postgres ends a transaction that has sent nothing for 3 s, so that a frozen copy can't keep its
+// locks. Hashing or encoding the largest plan can take longer than that on a busy machine.
+pub fn allow_long_pauses(edit tx: Tx) {
+  _ = tx.one<Text>("select set_config('idle_in_transaction_session_timeout', '30s', true)")
 }
 
 pub type Migrations {}

@@ -5,6 +5,7 @@ import server/db { Db, Tx }
 import server/http
 import server/verbs { Verbs }
 import ./access { Syncer }
+import ./database
 import ./directory { DirectoryChanges, Export }
 import ./directory_store
 import ./entries { Actor }
@@ -97,6 +98,7 @@ fn apply_sync(caller: Syncer, edit tx: Tx, sent: Submission) -> http.Response {
 
   claim if succeeds { save returned _ }
 
+  database.allow_long_pauses(edit tx)
   plan = plan_for(edit tx, sent.exported)
   if plan.id != sent.approved.plan {
     fail error.conflict(

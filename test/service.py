@@ -18,8 +18,8 @@ def sql(statement):
 
 
 class Client:
-    def __init__(self, port, token=None):
-        self.port, self.token = port, token
+    def __init__(self, port, token=None, pid=None):
+        self.port, self.token, self.pid = port, token, pid
 
     def call(self, method, path, body=None):
         """Returns the status and the decoded body."""
@@ -93,7 +93,7 @@ def server(port, name="root"):
                     break
             time.sleep(0.1)
         login = Client(port).ok("POST", "/login", {"name": name, "password": PASSWORD})
-        yield Client(port, login["token"])
+        yield Client(port, login["token"], process.pid)
     finally:
         process.terminate()
         process.wait()
