@@ -3,6 +3,7 @@
 import os
 import shutil
 import signal
+import subprocess
 import sys
 import time
 from concurrent.futures import ThreadPoolExecutor
@@ -23,20 +24,21 @@ def wait_for_lock(condition):
 
 directory = {"people": ["ann"], "groups": {"art": ["ann"]}}
 
-with server(int(os.environ["PORT"])) as admin, ThreadPoolExecutor(2) as pool:
+with server(int(os.environ["PORT"])) as admin, ThreadPoolExecutor(1) as pool:
     admin.add_product("cad", 1)
     admin.ok("POST", "/groups", {"name": "art"})
     admin.ok("PUT", "/products/cad/groups/art")
     plan = admin.ok("POST", "/reconcile", directory)
 
     # The sync waits for this lock, so it's sure to be in its transaction when the server is stopped.
-    holder = pool.submit(sql, "begin; lock table seat; select pg_sleep(3); commit")
+    holder = subprocess.Popen(["psql", "-Xq", os.environ["DATABASE_URL"]], stdin=subprocess.PIPE, bufsize=0)
+    holder.stdin.write(b"begin; lock table seat;\n")
     wait_for_lock("mode = 'AccessExclusiveLock'")
     sync = pool.submit(admin.call, "POST", f"/sync?plan={plan['id']}", directory)
     wait_for_lock("not granted")
     os.kill(admin.pid, signal.SIGSTOP)
     try:
-        holder.result()
+        holder.communicate()
         time.sleep(4)
     finally:
         os.kill(admin.pid, signal.SIGCONT)
