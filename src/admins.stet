@@ -10,7 +10,7 @@ import server/verbs { Verbs }
 import ./access { Admin, accounts }
 
 // A removal waits for the leaver's changes that are under way, so it has to outlast the longest.
-pub const removal_options = http.Options { ..members.slow, time_limit: 14m }
+pub const removal_options = http.Options { ..members.slow, time_limit: 22m }
 
 pub fn add_routes(edit router: http.Router<Text>) {
   router.read("GET /admins", list_admins)

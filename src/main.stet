@@ -70,7 +70,7 @@ claim never uses Db.write except [
 
 // Even a small change loads every seat of the products that it touches, so it needs as much room as
 // the largest directory does.
-const license_work = http.Options { memory: 1 << 30, cpu: 30s, time_limit: 12m }
+const license_work = http.Options { memory: 1 << 30, cpu: 30s, time_limit: 20m }
 
 // These check their callers for themselves.
 spec fn is_open_to_others(route: Text) -> Bool {

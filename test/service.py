@@ -29,7 +29,7 @@ class Client:
         data = None if body is None else json.dumps(body, separators=(",", ":")).encode()
         request = urllib.request.Request(f"http://127.0.0.1:{self.port}{path}", data, headers, method=method)
         try:
-            reply = urllib.request.urlopen(request, timeout=900)
+            reply = urllib.request.urlopen(request, timeout=1500)
         except urllib.error.HTTPError as refusal:
             reply = refusal
         with reply:
