@@ -1,7 +1,7 @@
 # Notes
 
 ## Open questions
-None.
+- Does a long sync have to let through any number of changes by hand? With Postgres's default settings, a few hundred fit in one sync, and the rest get 503 until it ends (README.md). That was so before the history too, so I took "still doesn't hold off" to mean no fewer than then. A Postgres setting gives more room. Having no limit would mean replacing serializable transactions with the program's own locks.
 
 ## Rules that must always hold
 1. A product never has more seats assigned than were purchased.
@@ -32,7 +32,7 @@ None.
 - A plan doesn't expire. It can be applied whenever the directory would make the same changes, as after buying the seats that it was short of.
 - Whether a plan needs an administrator is judged when it's applied, after `stale_plan` and `not_enough_seats`. It's no part of the plan's id.
 - Each sync is judged alone, so a stolen key can remove everyone a tenth at a time. The history shows what it revoked.
-- A long sync doesn't hold off changes by hand. It starts again whenever one changes a product that it has yet to save, and after about ten tries gets 503 and saves nothing.
+- A long sync doesn't hold off changes by hand, while Postgres has room for their locks. It starts again whenever one changes a product that it has yet to save, and after about ten tries gets 503 and saves nothing.
 - Making a sync key takes the administrator's password. The key works until it's revoked, even after a new password or the removal of its maker.
 - Nobody can sign up. If the administrator's password is lost, start the server with a new ADMIN_NAME and ADMIN_PASSWORD. That adds another administrator, who can then remove the first.
 - Any administrator may remove any other, with their own password. A removed administrator's name can't be used again.
