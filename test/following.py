@@ -5,7 +5,8 @@ import itertools
 import os
 import shutil
 import sys
-from concurrent.futures import ThreadPoolExecutor
+import time
+from concurrent.futures import ThreadPoolExecutor, wait
 from datetime import datetime
 
 sys.dont_write_bytecode = True
@@ -13,6 +14,7 @@ from service import follower, server, sql
 
 STAFF = 10_000
 BUYERS = 6
+PURCHASES = 200  # by each of them
 
 if not shutil.which("psql"):
     with open(os.environ["SKIP_FILE"], "w") as reason:
@@ -52,16 +54,22 @@ with contextlib.ExitStack() as stack, ThreadPoolExecutor(BUYERS + 1) as pool:
         for event in ["bought", "granted"] + ["taken"] * seats
     ]
 
-    def buy_during_sync(number):
-        """Returns how many purchases it made."""
-        for made in itertools.count():
-            if sync.done():
-                return made
-            copies[number % 2].ok("POST", f"/products/tool{number}/purchases", {"seats": made + 1})
+    def buy(number):
+        """Returns how many of its purchases were answered during the sync."""
+        began, during_sync = time.monotonic(), 0
+        for seats in range(1, PURCHASES + 1):
+            copies[number % 2].ok("POST", f"/products/tool{number}/purchases", {"seats": seats})
+
+            # Only so many fit in one sync (crowded_sync.py). Pauses that grow keep them to a few
+            # dozen each, and spread them over the whole of it, however long it takes.
+            if not sync.done():
+                during_sync += 1
+                wait([sync], timeout=(time.monotonic() - began) / 10)
+        return during_sync
 
     with follower(copies[1]) as seen:
         sync = pool.submit(copies[0].sync, directory(people))
-        purchases = list(pool.map(buy_during_sync, range(BUYERS)))
+        overlapping = list(pool.map(buy, range(BUYERS)))
         plan = sync.result()
 
     assert seen == list(copies[0].pages("/history"))
@@ -69,11 +77,11 @@ with contextlib.ExitStack() as stack, ThreadPoolExecutor(BUYERS + 1) as pool:
 
     changes = [list(entries) for _, entries in itertools.groupby(seen, lambda entry: entry["at"])]
     times = [datetime.fromisoformat(change[0]["at"].replace("Z", "+00:00")) for change in changes]
-    assert times == sorted(set(times)) and len(changes) == 2 + sum(purchases)
+    assert times == sorted(set(times)) and len(changes) == 2 + BUYERS * PURCHASES
 
-    for number, made in enumerate(purchases):
+    for number, during_sync in enumerate(overlapping):
         bought = [entry["seats"] for entry in seen if entry["product"] == f"tool{number}"]
-        assert made >= 3 and bought == list(range(1, made + 1))
+        assert during_sync >= 3 and bought == list(range(1, PURCHASES + 1))
 
     [synced] = [change for change in changes if change[0].get("plan") == plan["id"]]
     [listed] = plan["products"]
