@@ -1,7 +1,7 @@
 # Notes
 
 ## Open questions
-- Does a long sync have to let through any number of changes by hand? With Postgres's default settings, a few hundred fit in one sync, and the rest get 503 until it ends (README.md). That was so before the history too, so I took "still doesn't hold off" to mean no fewer than then. A Postgres setting gives more room. Having no limit would mean replacing serializable transactions with the program's own locks.
+- Should the history's lookups follow a person through a rename? The ticket on renames doesn't mention the history, and rules 12 and 13 still hold, so a rename adds entries that free each seat under the old name and take it under the new one. The history goes by name, so those seats' `since` becomes the time of the rename, and usage over a span that includes it counts both names in `people`. Following the person would take an id that outlasts their name.
 
 ## Rules that must always hold
 1. A product never has more seats assigned than were purchased.
@@ -18,10 +18,13 @@
 12. Replaying the history gives exactly today's purchased totals, grants and seats. At no entry are more seats assigned than purchased.
 13. Once shown, an entry never changes or goes, and no new one appears before it, whoever or whatever is removed.
 14. A sync's entries are exactly the seats and revoked grants that its plan listed.
+15. After a rename, everyone has the groups, grants and seats that they had before, under the new name where it changed.
+16. A rename happens whole, or not at all.
 
 ## Other rules
 - One copy of the data serves one organization, and its staff don't sign in.
-- A name of a person, a group or a product is up to 254 of `a-z`, `0-9` and `._-+@'`, and starts with a letter or a digit. Capitals are refused, so that one person can't have two spellings. A name is also the id, so renaming someone in the directory removes them and adds a new person.
+- A name of a person, a group or a product is up to 254 of `a-z`, `0-9` and `._-+@'`, and starts with a letter or a digit. Capitals are refused, so that one person can't have two spellings. A name is also the id, so renaming someone in the directory alone removes them and adds a new person.
+- A rename is checked for the new name's form (400), then for the old name (404), and then that the new one is free (409). So renaming an unknown name to itself gets 404.
 - Groups hold people, and not other groups.
 - One purchase or retirement is of 1 to 1,000,000 seats. Only free seats can be retired. Products aren't deleted.
 - A change is judged by where it ends, so a sync can give a leaver's seat to a newcomer.
@@ -37,6 +40,7 @@
 - Nobody can sign up. If the administrator's password is lost, start the server with a new ADMIN_NAME and ADMIN_PASSWORD. That adds another administrator, who can then remove the first.
 - Any administrator may remove any other, with their own password. A removed administrator's name can't be used again.
 - The history goes by name, so someone who is added under a leaver's name shares their entries, and the two count as one in usage.
+- A rename leaves earlier entries under the old name. It adds `revoked` and `granted` for each grant, and for a person, `freed` and `taken` for each seat, with the reason `renamed`. Renaming someone who has no seat, or a group that has no grant, adds none.
 - A change's `at` is the database's time as it's saved, so a long sync comes after the changes by hand that were saved while it ran. If that clock goes back, each `at` is a microsecond after the last until it catches up.
 - Entries' ids are whole numbers that rise, and may have gaps.
 - An empty `product` or `person` is an unknown name, so it matches no entry.
