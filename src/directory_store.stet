@@ -61,15 +61,16 @@ pub data Group is Json, Row { name: Text, source: Source }
 
 pub fn groups() -> sql.Rows<Group> { "select name, source from {Groups.rows()}" }
 
-pub fn check_group(edit tx: Tx, name: Str) {
-  if tx.one<Text>("select name from {Groups.rows()} where name = {name}") is none {
-    fail error.new(404, "No group has that name.", code: "unknown_group")
-  }
+pub fn find_group(edit tx: Tx, name: Str) -> Group {
+  tx.one<Group>("select * from {groups()} where name = {name}")
+    else fail error.new(404, "No group has that name.", code: "unknown_group")
 }
 
-pub fn add_group(edit tx: Tx, name: Name) {
+pub fn check_group(edit tx: Tx, name: Str) { _ = find_group(edit tx, name) }
+
+pub fn add_group(edit tx: Tx, name: Name, source: Source) {
   added = tx.execute_and_count(
-    "insert into {Groups.rows()} (name) values ({name}) on conflict do nothing"
+    "insert into {Groups.rows()} (name, source) values ({name}, {source}) on conflict do nothing"
   )
   if added == 0 {
     fail error.conflict("A group has that name.", code: "name_taken")
@@ -108,6 +109,10 @@ pub fn members_of(group: Str) -> sql.Rows<Person> {
 
 pub fn groups_of(edit tx: Tx, person: Str) -> List<Text> {
   tx.all<Text>("select group_name from {Memberships.rows()} where person = {person} order by 1")
+}
+
+pub fn people_in(edit tx: Tx, group: Str) -> List<Text> {
+  tx.all<Text>("select person from {Memberships.rows()} where group_name = {group}")
 }
 
 data Roster is Row { name: Text, members: Set<Text> }

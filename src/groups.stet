@@ -8,7 +8,7 @@ import ./access { Admin }
 import ./directory { RosterChanges }
 import ./directory_store { Group, Person }
 import ./history_store
-import ./license { Grantees }
+import ./license { Grantees, Rename }
 import ./license_store
 import ./names { Name }
 import ./reconcile { InGroup }
@@ -17,6 +17,7 @@ pub fn add_routes(edit router: http.Router<Text>) {
   router.read("GET /groups", list_groups)
   router.change("POST /groups", add_group)
   router.change("DELETE /groups/:group", remove_group)
+  router.change("POST /groups/:group/renames", rename_group)
   router.query("GET /groups/:group/members", list_members)
   router.change("PUT /groups/:group/members/:person", add_member)
   router.change("DELETE /groups/:group/members/:person", remove_member)
@@ -29,7 +30,7 @@ fn list_groups(_: Admin, paging: owned.Wanted<1000>) -> Page<Group> {
 data NewGroup is Json { name: Name }
 
 fn add_group(_: Admin, edit tx: Tx, new: NewGroup) -> http.Response {
-  directory_store.add_group(edit tx, new.name)
+  directory_store.add_group(edit tx, new.name, :manual)
   http.empty(201)
 }
 
@@ -40,9 +41,28 @@ fn remove_group(admin: Admin, edit tx: Tx, group: Name) {
   }
 
   directory_store.check_group(edit tx, group)
-  updates = license_store.change_coverage(edit tx, [], Grantees.of_group(group))
+  updates = license_store.change_coverage(edit tx, [], :revoke(Grantees.of_group(group)))
   directory_store.remove_groups(edit tx, [copy group])
   history_store.record_by_hand(edit tx, admin, updates, [:group_removed(InGroup { group })])
+}
+
+// A name is an id, so this adds the new one, gives it all that the old one had, and removes that.
+fn rename_group(admin: Admin, edit tx: Tx, group: Name, new: NewGroup) {
+  claim if succeeds and new.name != group {
+    last license_store.change_coverage returned made
+      and history_store.record_by_hand(_, _, made) returned _
+  }
+
+  found = directory_store.find_group(edit tx, group)
+  if new.name == group { return }
+  directory_store.add_group(edit tx, new.name, found.source)
+
+  members = directory_store.people_in(edit tx, group)
+  moved = RosterChanges { group: new.name, joined: members, left: [] }
+  rename = Rename { from: group, to: new.name }
+  updates = license_store.change_coverage(edit tx, [moved], :rename_group(rename))
+  directory_store.remove_groups(edit tx, [copy group])
+  history_store.record_by_hand(edit tx, admin, updates, why: [])
 }
 
 fn list_members(_: Admin, edit tx: Tx, group: Name, paging: owned.Wanted<1000>) -> Page<Person> {

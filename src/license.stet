@@ -30,6 +30,9 @@ pub data Grantees { people: Set<Text> = Set(), groups: Set<Text> = Set() }
 pub fn Grantees.of_person(person: Text) -> Grantees { Grantees { people: Set.of([person]) } }
 pub fn Grantees.of_group(group: Text) -> Grantees { Grantees { groups: Set.of([group]) } }
 
+// `to` is a name that nobody had.
+pub data Rename { from: Text, to: Text }
+
 // Every change also brings the seats in line with the groups' members, even if it revokes nothing.
 pub type Change =
   | buy(Quantity)
@@ -37,6 +40,16 @@ pub type Change =
   | grant_to_person(Text)
   | grant_to_group(Text)
   | revoke(Grantees)
+  | rename_group(Rename)
+
+// The names that have no grant after this change, whatever the product.
+pub fn Change.former_grantees(self) -> Grantees {
+  match self {
+    :revoke(grantees) => grantees
+    :rename_group(rename) => Grantees.of_group(rename.from)
+    :buy(_) | :retire(_) | :grant_to_person(_) | :grant_to_group(_) => Grantees {}
+  }
+}
 
 pub data Shortage { needed: Int, purchased: Int }
 
@@ -112,7 +125,7 @@ spec fn Change.seats_added(self) -> Int {
   match self {
     :buy(quantity) => quantity
     :retire(quantity) => -quantity
-    :grant_to_person(_) | :grant_to_group(_) | :revoke(_) => 0
+    :grant_to_person(_) | :grant_to_group(_) | :revoke(_) | :rename_group(_) => 0
   }
 }
 
@@ -132,8 +145,12 @@ pub fn License.after(self, change: Change, rosters: Rosters) -> License {
   claim every group: Text {
     result.group_grants.has(group)
       == (change == :grant_to_group(group)
+        or (change is :rename_group(rename)
+          and group == rename.to
+          and @group_grants.has(rename.from))
         or (@group_grants.has(group)
-          and not (change is :revoke(grantees) and grantees.groups.has(group))))
+          and not (change is :revoke(grantees) and grantees.groups.has(group))
+          and not (change is :rename_group(rename) and group == rename.from)))
   }
 
   var next = copy self
@@ -146,10 +163,15 @@ pub fn License.after(self, change: Change, rosters: Rosters) -> License {
       next.person_grants.retain((person, _) => not grantees.people.has(person))
       next.group_grants.retain((group, _) => not grantees.groups.has(group))
     }
+    :rename_group(rename) => move_grant(edit next.group_grants, rename)
   }
 
   next.seats = next.seats_needed(rosters)
   next
+}
+
+fn move_grant(edit grants: Map<Text, Grant>, rename: Rename) {
+  if grants.swap_remove(rename.from) is some(grant) { grants[rename.to] = grant }
 }
 
 // Makes all of the change, or fails with a Shortage and makes none of it.

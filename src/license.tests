@@ -72,3 +72,14 @@ test "a change reports the purchases and the grants that it changed, and a repea
 
   expect license.apply(:revoke(everyone), rosters).is_empty()
 }
+
+test "renaming a group moves its grant and no seat" {
+  var license = license_after([:buy(1), :grant_to_group("art")], rosters_of([("art", ["ann"])]))
+  rosters = rosters_of([("design", ["ann"])])
+  expect license.apply(:rename_group(Rename { from: "art", to: "design" }), rosters) == Difference {
+    revoked: GrantChanges { groups: ["art"] },
+    granted: GrantChanges { groups: ["design"] },
+  }
+
+  expect license.apply(:rename_group(Rename { from: "math", to: "it" }), rosters).is_empty()
+}

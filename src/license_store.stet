@@ -127,13 +127,13 @@ fn license_tables(edit stored: License, edit group: db_group.Tables) {
   group.rows_by_text("seat (product, person)", edit stored.seats)
 }
 
-// Changes groups' members, revokes every grant that `revoked` have, and then updates each license
-// that any of that reaches. It's the only way to change a membership, so none can leave a seat
+// Changes groups' members, and then makes `change`, which revokes or renames, to each license that
+// either of those reaches. It's the only way to change a membership, so none can leave a seat
 // behind. Returns what changed, by product.
 pub fn change_coverage(
   edit tx: Tx,
   members: [RosterChanges],
-  revoked: Grantees = Grantees {},
+  change: Change = :revoke(Grantees {}),
 ) -> Map<Text, Update> {
   // It saves each of these changes to the memberships, and no other.
   claim before directory_store.add_members(_, group, people) {
@@ -151,13 +151,14 @@ pub fn change_coverage(
     }
   }
 
-  // Then it updates every product that's granted to one of those groups, or to one of `revoked`.
-  claim before update(_, names, change) {
-    change == :revoke(revoked) and any products_granted_to(_, people, groups) returned found {
+  // Then it updates every product that's granted to one of those groups, or to a name that the
+  // change takes grants from.
+  claim before update(_, names, made) {
+    made == change and any products_granted_to(_, people, groups) returned found {
       found == names
         and (every roster in members { groups.has(roster.group) })
-        and (every group in revoked.groups { groups.has(group) })
-        and (every person in revoked.people { people.has(person) })
+        and (every group in change.former_grantees().groups { groups.has(group) })
+        and (every person in change.former_grantees().people { people.has(person) })
     }
   }
 
@@ -170,9 +171,10 @@ pub fn change_coverage(
     directory_store.remove_members(edit tx, roster.group, roster.left)
   }
 
-  groups = members.map(roster => roster.group) + revoked.groups.keys()
-  reached = products_granted_to(edit tx, revoked.people.keys(), groups)
-  update(edit tx, reached, :revoke(revoked))
+  former = change.former_grantees()
+  groups = members.map(roster => roster.group) + former.groups.keys()
+  reached = products_granted_to(edit tx, former.people.keys(), groups)
+  update(edit tx, reached, change)
 }
 
 // Locks each product's license and saves the change to it, going by the memberships as they now are
@@ -196,6 +198,7 @@ pub fn update(edit tx: Tx, names: [Text], change: Change) -> Map<Text, Update> {
     "select distinct group_name from {GroupGrants.rows()} where product = any({names})"
   )
   if change is :grant_to_group(group) { granted.push(group) }
+  if change is :rename_group(rename) { granted.push(rename.to) }
   rosters = directory_store.rosters(edit tx, granted)
 
   var updates = Map<Text, Update>()

@@ -44,6 +44,7 @@ claim never uses license_store.change_coverage except [
   groups.add_member,
   groups.remove_member,
   groups.remove_group,
+  groups.rename_group,
   people.remove_person,
   sync.save,
 ]

@@ -1272,6 +1272,60 @@ test "a lookup needs an administrator, a product, and times that the history cov
   })
 }
 
+// ## Renames
+
+fn rename(client: TestClient, path: Str, name: Str) -> Reply { add(client, "{path}/renames", name) }
+
+fn members(admin: TestClient, group: Str) -> List<Text> {
+  listed(admin, "/groups/{group}/members", "name")
+}
+
+test "a renamed group keeps its members and grants, and a namesake doesn't inherit them" {
+  with_server(root => {
+    grant_cad_three_ways(root)
+    expect retire(root, "cad", 1).status() == 204
+    (ann, earlier) = (root.get("/people/ann").body, summaries(root))
+
+    expect rename(root, "/groups/art", "design").status() == 204
+    expect listed(root, "/groups", "name") == ["design", "it"]
+    expect members(root, "design") == ["ann", "bo"]
+    expect root.get("/groups/art/members").status() == 404
+    expect root.get("/people/ann").body == ann.replace(`"art"`, `"design"`)
+    expect summaries(root) == earlier + ["cad revoked group art", "cad granted group design"]
+
+    add_group(root, "art", [])
+    expect members(root, "art").is_empty() and join(root, "art", "cy").status() == 204
+    expect holders(root, "cad") == ["ann", "bo"]
+  })
+}
+
+test "a rename that's refused, or is to the same name, changes nothing" {
+  (list, name, other, unknown) = ("/groups", "art", "it", "unknown_group")
+  with_server(root => {
+    grant_cad_three_ways(root)
+    (path, before) = ("{list}/{name}", stored_rows())
+    taken = rename(root, path, other)
+    expect taken.status() == 409 and taken.text_at("code") == "name_taken"
+    for malformed in ["Bo", "", "a b", "a".repeat(255)] {
+      expect rename(root, path, malformed).status() == 400
+    }
+
+    expect rename(root, "{list}/nobody", "Bo").status() == 400
+    for new in ["sam", other, "nobody"] {
+      missing = rename(root, "{list}/nobody", new)
+      expect missing.status() == 404 and missing.text_at("code") == unknown
+    }
+
+    for client in [script_with(add_key(root)), anonymous()] {
+      expect rename(client, path, "sam").status() == 401
+    }
+
+    expect rename(root, "/products/cad", "sam").status() == 404
+    expect rename(root, path, name).status() == 204
+    expect stored_rows() == before
+  })
+}
+
 // ## Races and faults
 
 test "when several people are given the last seat at once, one gets it" {
@@ -1479,6 +1533,7 @@ fn send(admin: TestClient, action: Action, before: Model) -> Reply {
     :remove_person(person) => admin.delete("/people/{person}")
     :add_group(group) => add(admin, "/groups", group.name)
     :remove_group(group) => admin.delete("/groups/{group}")
+    :rename_group(from, to) => rename(admin, "/groups/{from}", to.name)
     :join(group, person) => join(admin, group.name, person.name)
     :leave(group, person) => admin.delete("/groups/{group}/members/{person}")
     :grant_group(product, group) => grant(admin, product.name, group.name)
@@ -1602,6 +1657,29 @@ test "the server agrees with the model" (actions: Actions, last: Listing) {
     }
 
     expect_same_lookups(admin, expected)
+  })
+}
+
+// `busy_start` uses every name, so a rename only goes through after a removal.
+fn renames_to_freed_names() -> List<(Action, Action)> {
+  var pairs = List<(Action, Action)>()
+  for to in Group.all {
+    for from in Group.all { pairs.push((:remove_group(to), :rename_group(from, to))) }
+  }
+
+  pairs
+}
+
+test "the server agrees with the model on a rename to a name that was used before" {
+  set_time_limit(5m)
+  pairs = renames_to_freed_names()
+  (removal, renaming) = pairs[each(0..pairs.size)]
+  with_busy_server((admin, edit expected) => {
+    for action in [:grant_person(:paint, :bo), removal, renaming, Action.sync(reorganized())] {
+      act_on_both(admin, edit expected, action)
+      expect_same_state(admin, expected)
+      expect_same_lookups(admin, expected)
+    }
   })
 }
 

@@ -15,6 +15,7 @@ pub type Action =
   | remove_person(Person)
   | add_group(Group)
   | remove_group(Group)
+  | rename_group(Group, Group)
   | join(Group, Person)
   | leave(Group, Person)
   | grant_group(Product, Group)
@@ -32,6 +33,7 @@ pub fn changes_by_hand() -> List<Action> {
   for person in Person.all { actions += [:add_person(person), :remove_person(person)] }
   for group in Group.all {
     actions += [:add_group(group), :remove_group(group)]
+    for name in Group.all { actions.push(:rename_group(group, name)) }
     for person in Person.all { actions += [:join(group, person), :leave(group, person)] }
   }
 
@@ -80,6 +82,7 @@ pub fn Model.act(edit self, action: Action) -> Int {
       found(@people.has(person))
     :remove_group(group) | :grant_group(_, group) | :revoke_group(_, group) =>
       found(@groups.has(group))
+    :rename_group(from, to) => rename_status(@groups, from, to)
     :join(group, person) | :leave(group, person) =>
       found(@groups.has(group) and @people.has(person))
     :buy(_) | :retire(_) => 204
@@ -105,6 +108,14 @@ fn found(exists: Bool) -> Int {
   if exists { 204 } else { 404 }
 }
 
+fn rename_status<T: Key>(names: Set<T>, from: T, to: T) -> Int {
+  if not names.has(from) { 404 } else if from != to and names.has(to) { 409 } else { 204 }
+}
+
+fn renamed<T: Equal + Copy>(name: T, from: T, to: T) -> T {
+  if name == from { to } else { name }
+}
+
 pub fn Model.is_short_of(self, product: Product) -> Bool {
   @holders(product).size > @purchased[Int(product)]
 }
@@ -116,6 +127,13 @@ pub fn Model.after(self, action: Action) -> Model {
     :remove_person(person) => next.people.swap_remove(person)
     :add_group(group) => next.groups.add(group)
     :remove_group(group) => next.groups.swap_remove(group)
+    :rename_group(from, to) => {
+      next.groups = Set.of(@groups.map(group => renamed(group, from, to)))
+      next.synced_groups = Set.of(@synced_groups.map(group => renamed(group, from, to)))
+      next.members = Set.of(@members.map(((group, person)) => (renamed(group, from, to), person)))
+      next.group_grants =
+        Set.of(@group_grants.map(((product, group)) => (product, renamed(group, from, to))))
+    }
     :join(group, person) => next.members.add((group, person))
     :leave(group, person) => next.members.swap_remove((group, person))
     :grant_group(product, group) => next.group_grants.add((product, group))

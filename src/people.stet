@@ -61,7 +61,7 @@ fn remove_person(admin: Admin, edit tx: Tx, person: Name) {
   directory_store.check_person(edit tx, person)
   groups = directory_store.groups_of(edit tx, person)
   left = groups.map(group => RosterChanges.leaving(group, person))
-  updates = license_store.change_coverage(edit tx, left, Grantees.of_person(person))
+  updates = license_store.change_coverage(edit tx, left, :revoke(Grantees.of_person(person)))
   directory_store.remove_people(edit tx, [copy person])
   history_store.record_by_hand(edit tx, admin, updates, [:person_removed])
 }

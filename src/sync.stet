@@ -137,8 +137,8 @@ fn save(edit tx: Tx, by: Actor, plan: Plan) {
 
   claim before directory_store.remove_people(_, names) { names == listed.people.removed }
   claim before directory_store.remove_groups(_, names) { names == listed.groups.removed }
-  claim before license_store.change_coverage(_, rosters, revoked) {
-    rosters == listed.members and every name: Text {
+  claim before license_store.change_coverage(_, rosters, change) {
+    rosters == listed.members and change is :revoke(revoked) and every name: Text {
       revoked.people.has(name) == listed.people.removed.has(name)
         and revoked.groups.has(name) == listed.groups.removed.has(name)
     }
@@ -175,7 +175,8 @@ fn save(edit tx: Tx, by: Actor, plan: Plan) {
   directory_store.put_synced_groups(edit tx, groups.added + groups.adopted)
 
   // This finds the products for itself, so the check also covers any that the plan left out.
-  updates = license_store.change_coverage(edit tx, members, reconcile.removed_by(plan.directory))
+  removed = reconcile.removed_by(plan.directory)
+  updates = license_store.change_coverage(edit tx, members, :revoke(removed))
   if not plan.lists_just(updates) {
     panic("a sync moves the seats and revokes the grants that its plan lists")
   }
