@@ -31,9 +31,9 @@ pub fn find_person(edit tx: Tx, name: Str) -> Person {
 
 pub fn check_person(edit tx: Tx, name: Str) { _ = find_person(edit tx, name) }
 
-pub fn add_person(edit tx: Tx, name: Name) {
+pub fn add_person(edit tx: Tx, name: Name, source: Source) {
   added = tx.execute_and_count(
-    "insert into {People.rows()} (name) values ({name}) on conflict do nothing"
+    "insert into {People.rows()} (name, source) values ({name}, {source}) on conflict do nothing"
   )
   if added == 0 {
     fail error.conflict("A person has that name.", code: "name_taken")

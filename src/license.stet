@@ -40,12 +40,14 @@ pub type Change =
   | grant_to_person(Text)
   | grant_to_group(Text)
   | revoke(Grantees)
+  | rename_person(Rename)
   | rename_group(Rename)
 
 // The names that have no grant after this change, whatever the product.
 pub fn Change.former_grantees(self) -> Grantees {
   match self {
     :revoke(grantees) => grantees
+    :rename_person(rename) => Grantees.of_person(rename.from)
     :rename_group(rename) => Grantees.of_group(rename.from)
     :buy(_) | :retire(_) | :grant_to_person(_) | :grant_to_group(_) => Grantees {}
   }
@@ -125,7 +127,8 @@ spec fn Change.seats_added(self) -> Int {
   match self {
     :buy(quantity) => quantity
     :retire(quantity) => -quantity
-    :grant_to_person(_) | :grant_to_group(_) | :revoke(_) | :rename_group(_) => 0
+    :grant_to_person(_) | :grant_to_group(_) | :revoke(_) => 0
+    :rename_person(_) | :rename_group(_) => 0
   }
 }
 
@@ -138,8 +141,12 @@ pub fn License.after(self, change: Change, rosters: Rosters) -> License {
   claim every person: Text {
     result.person_grants.has(person)
       == (change == :grant_to_person(person)
+        or (change is :rename_person(rename)
+          and person == rename.to
+          and @person_grants.has(rename.from))
         or (@person_grants.has(person)
-          and not (change is :revoke(grantees) and grantees.people.has(person))))
+          and not (change is :revoke(grantees) and grantees.people.has(person))
+          and not (change is :rename_person(rename) and person == rename.from)))
   }
 
   claim every group: Text {
@@ -163,6 +170,7 @@ pub fn License.after(self, change: Change, rosters: Rosters) -> License {
       next.person_grants.retain((person, _) => not grantees.people.has(person))
       next.group_grants.retain((group, _) => not grantees.groups.has(group))
     }
+    :rename_person(rename) => move_grant(edit next.person_grants, rename)
     :rename_group(rename) => move_grant(edit next.group_grants, rename)
   }
 

@@ -83,3 +83,18 @@ test "renaming a group moves its grant and no seat" {
 
   expect license.apply(:rename_group(Rename { from: "math", to: "it" }), rosters).is_empty()
 }
+
+test "renaming a person moves their grant and their seat, though every seat is held" {
+  var license = license_after(
+    [:buy(2), :grant_to_group("art"), :grant_to_person("bo")],
+    rosters_of([("art", ["ann"])]),
+  )
+  rosters = rosters_of([("art", ["ann.lee"])])
+  expect license.apply(:rename_person(Rename { from: "ann", to: "ann.lee" }), rosters)
+    == Difference { seats: SeatChanges { taken: ["ann.lee"], freed: ["ann"] } }
+  expect license.apply(:rename_person(Rename { from: "bo", to: "al" }), rosters) == Difference {
+    revoked: GrantChanges { people: ["bo"] },
+    granted: GrantChanges { people: ["al"] },
+    seats: SeatChanges { taken: ["al"], freed: ["bo"] },
+  }
+}

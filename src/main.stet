@@ -46,6 +46,7 @@ claim never uses license_store.change_coverage except [
   groups.remove_group,
   groups.rename_group,
   people.remove_person,
+  people.rename_person,
   sync.save,
 ]
 

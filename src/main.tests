@@ -871,7 +871,9 @@ fn summary_of(entry: json.Node) -> Text {
   if entry.at("event").text() is "freed" | "taken" {
     for why in entry.at("why").items() {
       words.push(why.at("reason").text())
-      if why.at("group").opt_text() is some(group) { words.push(group) }
+      for field in ["group", "from", "to"] {
+        if why.at(field).opt_text() is some(name) { words.push(name) }
+      }
     }
   }
 
@@ -1280,6 +1282,83 @@ fn members(admin: TestClient, group: Str) -> List<Text> {
   listed(admin, "/groups/{group}/members", "name")
 }
 
+test "a person and a group go by their new names, and the old ones start again with nothing" {
+  with_server(root => {
+    add_people(root, ["ann", "bo"])
+    add_group(root, "art", ["ann", "bo"])
+    add_group(root, "it", ["ann"])
+
+    expect rename(root, "/people/ann", "ann.lee").status() == 204
+    expect root.get("/people/ann.lee").body
+      == `{"name":"ann.lee","source":"manual","groups":["art","it"],"seats":[]}`
+    expect root.get("/people/ann").status() == 404 and members(root, "art") == ["ann.lee", "bo"]
+
+    expect rename(root, "/groups/art", "design").status() == 204
+    expect listed(root, "/groups", "name") == ["design", "it"]
+    expect members(root, "design") == ["ann.lee", "bo"]
+    add_people(root, ["ann"])
+    add_group(root, "art", [])
+    expect root.get("/people/ann").json_at("groups") == "[]" and members(root, "art").is_empty()
+
+    // A person and a group may share a name.
+    expect rename(root, "/people/bo", "design").status() == 204
+    expect rename(root, "/groups/it", "ann").status() == 204
+    expect members(root, "design") == ["ann.lee", "design"] and members(root, "ann") == ["ann.lee"]
+    expect summaries(root) == []
+  })
+}
+
+test "a renamed person keeps their grants and seats with none to spare, and the history says so" {
+  with_server(root => {
+    grant_cad_three_ways(root)
+    expect retire(root, "cad", 1).status() == 204
+    for (product, grantee) in [("mail", "groups/it"), ("paint", "people/ann")] {
+      add_product(root, product, 1)
+      expect root.put("/products/{product}/{grantee}", "").status() == 204
+    }
+
+    seats = ["cad", "mail", "paint"].map(product => "/products/{product}/seats")
+    (held, earlier) = (seats.map(path => root.get(path).body), root.get("/history"))
+    count = earlier.int_at("items.size")
+    for _ in 0..2 {
+      retrying = root.with_header("idempotency-key", "wedding")
+      expect rename(retrying, "/people/ann", "ann.lee").status() == 204
+    }
+
+    add_people(root, ["ann"])
+    expect buy(root, "paint", 1).status() == 204
+    expect root.get("/people/ann").json_at("seats") == "[]"
+    expect seats.map(path => root.get(path).body)
+      == held.map(body => body.replace(`"ann"`, `"ann.lee"`))
+
+    history = root.get("/history")
+    expect history.body.starts_with(earlier.body.trim_suffix("]}"))
+    expect history.json_at("items.{count + 2}.why")
+      == `[{"reason":"renamed","from":"ann","to":"ann.lee"}]`
+    expect summaries(root)[count..] == [
+      "cad revoked ann",
+      "cad granted ann.lee",
+      "cad freed ann renamed ann ann.lee",
+      "cad taken ann.lee renamed ann ann.lee",
+      "mail freed ann renamed ann ann.lee",
+      "mail taken ann.lee renamed ann ann.lee",
+      "paint revoked ann",
+      "paint granted ann.lee",
+      "paint freed ann renamed ann ann.lee",
+      "paint taken ann.lee renamed ann ann.lee",
+      "paint bought 1",
+    ]
+
+    // The lookups go by name, as NOTES.md says.
+    at = time_of(root, count + 1)
+    expect root.get("/people/ann.lee").text_at("seats.0.since") == at
+    expect holders_at(root, just_before(at), "mail").text_at("items.0.person") == "ann"
+    expect holders_at(root, at, "mail").text_at("items.0.person") == "ann.lee"
+    expect usage(root, just_before(at), at, "mail").body
+      == `{"purchased":1,"assigned":1,"peak":1,"people":2}`
+  })
+}
+
 test "a renamed group keeps its members and grants, and a namesake doesn't inherit them" {
   with_server(root => {
     grant_cad_three_ways(root)
@@ -1300,7 +1379,8 @@ test "a renamed group keeps its members and grants, and a namesake doesn't inher
 }
 
 test "a rename that's refused, or is to the same name, changes nothing" {
-  (list, name, other, unknown) = ("/groups", "art", "it", "unknown_group")
+  (list, name, other, unknown) =
+    each(("/people", "bo", "ann", "unknown_person"), ("/groups", "art", "it", "unknown_group"))
   with_server(root => {
     grant_cad_three_ways(root)
     (path, before) = ("{list}/{name}", stored_rows())
@@ -1531,6 +1611,7 @@ fn send(admin: TestClient, action: Action, before: Model) -> Reply {
   match action {
     :add_person(person) => add(admin, "/people", person.name)
     :remove_person(person) => admin.delete("/people/{person}")
+    :rename_person(from, to) => rename(admin, "/people/{from}", to.name)
     :add_group(group) => add(admin, "/groups", group.name)
     :remove_group(group) => admin.delete("/groups/{group}")
     :rename_group(from, to) => rename(admin, "/groups/{from}", to.name)
@@ -1663,6 +1744,10 @@ test "the server agrees with the model" (actions: Actions, last: Listing) {
 // `busy_start` uses every name, so a rename only goes through after a removal.
 fn renames_to_freed_names() -> List<(Action, Action)> {
   var pairs = List<(Action, Action)>()
+  for to in Person.all {
+    for from in Person.all { pairs.push((:remove_person(to), :rename_person(from, to))) }
+  }
+
   for to in Group.all {
     for from in Group.all { pairs.push((:remove_group(to), :rename_group(from, to))) }
   }

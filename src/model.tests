@@ -13,6 +13,7 @@ pub data Listing { people: Set<Person>, groups: Set<Group>, members: Set<(Group,
 pub type Action =
   | add_person(Person)
   | remove_person(Person)
+  | rename_person(Person, Person)
   | add_group(Group)
   | remove_group(Group)
   | rename_group(Group, Group)
@@ -30,7 +31,11 @@ pub type Action =
 // Every action but a sync.
 pub fn changes_by_hand() -> List<Action> {
   var actions = List<Action>()
-  for person in Person.all { actions += [:add_person(person), :remove_person(person)] }
+  for person in Person.all {
+    actions += [:add_person(person), :remove_person(person)]
+    for name in Person.all { actions.push(:rename_person(person, name)) }
+  }
+
   for group in Group.all {
     actions += [:add_group(group), :remove_group(group)]
     for name in Group.all { actions.push(:rename_group(group, name)) }
@@ -82,6 +87,7 @@ pub fn Model.act(edit self, action: Action) -> Int {
       found(@people.has(person))
     :remove_group(group) | :grant_group(_, group) | :revoke_group(_, group) =>
       found(@groups.has(group))
+    :rename_person(from, to) => rename_status(@people, from, to)
     :rename_group(from, to) => rename_status(@groups, from, to)
     :join(group, person) | :leave(group, person) =>
       found(@groups.has(group) and @people.has(person))
@@ -125,6 +131,13 @@ pub fn Model.after(self, action: Action) -> Model {
   match action {
     :add_person(person) => next.people.add(person)
     :remove_person(person) => next.people.swap_remove(person)
+    :rename_person(from, to) => {
+      next.people = Set.of(@people.map(person => renamed(person, from, to)))
+      next.synced_people = Set.of(@synced_people.map(person => renamed(person, from, to)))
+      next.members = Set.of(@members.map(((group, person)) => (group, renamed(person, from, to))))
+      next.person_grants =
+        Set.of(@person_grants.map(((product, person)) => (product, renamed(person, from, to))))
+    }
     :add_group(group) => next.groups.add(group)
     :remove_group(group) => next.groups.swap_remove(group)
     :rename_group(from, to) => {
@@ -353,6 +366,7 @@ fn Model.entries_for(self, action: Action, next: Model, product: Product) -> Lis
     why = match action {
       :revoke_person(_, _) => "revoked"
       :revoke_group(_, group) => "revoked {group}"
+      :rename_person(from, to) => "renamed {from} {to}"
       else => words_of(@why_freed(next, product, person))
     }
 
@@ -363,6 +377,7 @@ fn Model.entries_for(self, action: Action, next: Model, product: Product) -> Lis
     why = match action {
       :grant_person(_, _) => "granted"
       :grant_group(_, group) => "granted {group}"
+      :rename_person(from, to) => "renamed {from} {to}"
       else => next.groups_covering(product, person).map(group => "joined_group {group}").join(" ")
     }
 

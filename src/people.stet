@@ -8,7 +8,7 @@ import ./access { Admin }
 import ./directory { RosterChanges, Source }
 import ./directory_store { Person }
 import ./history_store
-import ./license { Grantees }
+import ./license { Grantees, Rename }
 import ./license_store
 import ./names { Name }
 
@@ -17,6 +17,7 @@ pub fn add_routes(edit router: http.Router<Text>) {
   router.change("POST /people", add_person)
   router.query("GET /people/:person", show_person)
   router.change("DELETE /people/:person", remove_person)
+  router.change("POST /people/:person/renames", rename_person)
 }
 
 fn list_people(_: Admin, paging: owned.Wanted<1000>) -> Page<Person> {
@@ -26,7 +27,7 @@ fn list_people(_: Admin, paging: owned.Wanted<1000>) -> Page<Person> {
 data NewPerson is Json { name: Name }
 
 fn add_person(_: Admin, edit tx: Tx, new: NewPerson) -> http.Response {
-  directory_store.add_person(edit tx, new.name)
+  directory_store.add_person(edit tx, new.name, :manual)
   http.empty(201)
 }
 
@@ -64,4 +65,24 @@ fn remove_person(admin: Admin, edit tx: Tx, person: Name) {
   updates = license_store.change_coverage(edit tx, left, :revoke(Grantees.of_person(person)))
   directory_store.remove_people(edit tx, [copy person])
   history_store.record_by_hand(edit tx, admin, updates, [:person_removed])
+}
+
+// A name is an id, so this adds the new one, gives it all that the old one had, and removes that.
+// Each seat is freed and taken in one change, so no spare one is needed.
+fn rename_person(admin: Admin, edit tx: Tx, person: Name, new: NewPerson) {
+  claim if succeeds and new.name != person {
+    last license_store.change_coverage returned made
+      and history_store.record_by_hand(_, _, made) returned _
+  }
+
+  found = directory_store.find_person(edit tx, person)
+  if new.name == person { return }
+  directory_store.add_person(edit tx, new.name, found.source)
+
+  groups = directory_store.groups_of(edit tx, person)
+  moved = groups.map(group => RosterChanges { group, joined: [new.name], left: [person] })
+  rename = Rename { from: person, to: new.name }
+  updates = license_store.change_coverage(edit tx, moved, :rename_person(rename))
+  directory_store.remove_people(edit tx, [copy person])
+  history_store.record_by_hand(edit tx, admin, updates, [:renamed(rename)])
 }

@@ -4,7 +4,8 @@ import json { Json }
 import sha256
 import ./directory { Directory, DirectoryChanges, Export, RosterChanges }
 import ./license {
-  Change, Difference, GrantChanges, Grantees, License, Rosters, SeatChanges, Update, is_member,
+  Change, Difference, GrantChanges, Grantees, License, Rename, Rosters, SeatChanges, Update,
+  is_member,
 }
 
 pub data InGroup { group: Text }
@@ -12,7 +13,7 @@ pub data InGroup { group: Text }
 // `group` is none for a person's own grant.
 pub data OfGrant { group: Text? = none }
 
-// Why a seat is taken or freed. Only a change by hand gives the last two.
+// Why a seat is taken or freed. Only a change by hand gives the last three.
 pub type Reason =
   | joined_group(InGroup)
   | left_group(InGroup)
@@ -20,6 +21,7 @@ pub type Reason =
   | person_removed
   | granted(OfGrant)
   | revoked(OfGrant)
+  | renamed(Rename)
 
 pub Reason is Json { tag = :member("reason") }
 
@@ -173,7 +175,7 @@ spec fn Planner.is_loss(
   license.group_grants.has(roster.group) and roster.left.has(person) and match reason {
     :left_group(place) => place.group == roster.group and not @removed.groups.has(roster.group)
     :group_removed(place) => place.group == roster.group and @removed.groups.has(roster.group)
-    :joined_group(_) | :person_removed | :granted(_) | :revoked(_) => false
+    :joined_group(_) | :person_removed | :granted(_) | :revoked(_) | :renamed(_) => false
   }
 }
 
