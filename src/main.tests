@@ -1406,6 +1406,68 @@ test "a rename that's refused, or is to the same name, changes nothing" {
   })
 }
 
+const old_names: Str = `{"people":["cy","dee"],"groups":{"ops":["cy","dee"]}}`
+const new_names: Str = `{"people":["cyd","dee"],"groups":{"platform":["cyd","dee"]}}`
+
+// Gives the scene the administrator and a key that has synced `old_names`, with cad granted to ops
+// and to cy if `has_grants`. The administrator has since made the renames that `new_names` has.
+fn with_renamed_staff(has_grants: Bool, scene: fn(TestClient, TestClient)) {
+  with_server(root => {
+    script = script_with(add_key(root))
+    _ = run_sync(script, old_names)
+    if has_grants {
+      add_product(root, "cad", 2)
+      for grantee in ["groups/ops", "people/cy"] {
+        expect root.put("/products/cad/{grantee}", "").status() == 204
+      }
+    }
+
+    expect rename(root, "/people/cy", "cyd").status() == 204
+    expect rename(root, "/groups/ops", "platform").status() == 204
+    scene(root, script)
+  })
+}
+
+test "after a rename, an export with the new names finds nothing to change" {
+  with_renamed_staff(has_grants: each(false, true), (root, script) => {
+    expect listed(root, "/people", "source") == ["sync", "sync"]
+    expect listed(root, "/groups", "source") == ["sync"]
+
+    before = stored_rows()
+    plan = run_sync(script, new_names)
+    unchanged = `{"added":[],"adopted":[],"removed":[]}`
+    expect plan.json_at("directory")
+      == `{"people":` + unchanged + `,"groups":` + unchanged + `,"members":[]}`
+    expect plan.json_at("products") == "[]" and stored_rows() == before
+  })
+}
+
+test "after a rename, an export with the old names is treated like any other" {
+  has_grants = each(false, true)
+  with_renamed_staff(has_grants, (_, script) => {
+    plan = script.post("/reconcile", old_names)
+    expect plan.json_at("directory.people") == `{"added":["cy"],"adopted":[],"removed":["cyd"]}`
+    expect plan.json_at("directory.groups")
+      == `{"added":["ops"],"adopted":[],"removed":["platform"]}`
+    if has_grants {
+      _ = held_back(script, plan, old_names)
+    } else {
+      expect apply(script, plan, old_names).status() == 200
+    }
+  })
+}
+
+test "a plan from before a rename is stale if it has the old name" {
+  with_renamed_staff(has_grants: each(false, true), (root, script) => {
+    dee_leaves = `{"people":["cyd","dee"],"groups":{"platform":["cyd"]}}`
+    plan = script.post("/reconcile", dee_leaves)
+    expect rename(root, "/people/dee", "di").status() == 204
+    stale = apply(script, plan, dee_leaves)
+    expect stale.status() == 409 and stale.text_at("code") == "stale_plan"
+    expect members(root, "platform") == ["cyd", "di"]
+  })
+}
+
 // ## Races and faults
 
 test "when several people are given the last seat at once, one gets it" {
@@ -1519,6 +1581,24 @@ test "a sync is saved whole or not at all, whatever fails" {
     expect people == ["ann", "cy"] or (people == ["ann", "bo"] and applied.end is not :status(200))
     expect listed(admin, "/groups/art/members", "name") == people
     expect holders(admin, "cad") == people
+  })
+}
+
+test "a rename is saved whole or not at all, whatever fails" {
+  set_time_limit(5m)
+  (list, name) = each(("/people", "ann"), ("/groups", "art"))
+  with_server(admin => {
+    set_up_school(admin)
+    expect admin.put("/products/cad/people/ann", "").status() == 204
+    paths = ["/people", "/groups", "/products/cad", "/products/cad/seats"]
+    (rows, before) = (stored_rows(), paths.map(path => admin.get(path).body))
+
+    // The new name is listed in the same place as the old one.
+    renamed = simulate(() => rename(admin, "{list}/{name}", "al"))
+    expect becomes_true(1m, () => admin.get("/products").end is :status(200))
+    expect (stored_rows() == rows and renamed.end is not :status(204))
+      or paths.map(path => admin.get(path).body)
+        == before.map(body => body.replace("\"{name}\"", `"al"`))
   })
 }
 
@@ -1814,8 +1894,9 @@ test "after several changes, a plan is applied only if it's still exact" (
 
 // Expects the replies and the state to be those of one request coming wholly before the other.
 // Choose an action whose replies tell the two orders apart.
-fn race_sync_against(action: Action) {
+fn race_sync_against(action: Action, earlier: [Action] = []) {
   with_busy_server((admin, edit before) => {
+    for step in earlier { act_on_both(admin, edit before, step) }
     listing = reorganized()
     (plan, reviewed) = (reconcile_like(admin, before, listing), before.changes_for(listing))
     replies = simulate(only: [], () => tasks.map_index(2, at => {
@@ -1846,4 +1927,61 @@ test "a sync races a grant to a group or a person that it changes" {
 test "a sync races the retirement of a seat that it needs" {
   set_time_limit(5m)
   race_sync_against(:retire(:paint))
+}
+
+test "a sync races the rename of a person whom it removes, to a name that it adds" {
+  set_time_limit(5m)
+  race_sync_against(:rename_person(:bo, :cy), earlier: [:remove_person(:cy)])
+}
+
+test "a sync races the rename of a group that it removes, to a name that it adds" {
+  set_time_limit(5m)
+  race_sync_against(:rename_group(:art, :math), earlier: [:remove_group(:math)])
+}
+
+// ## A rename that races another change by hand
+
+// Expects the replies and the state to be those of one request coming wholly before the other.
+fn race_by_hand(earlier: [Action], actions: [Action; 2]) {
+  with_busy_server((admin, edit before) => {
+    for action in earlier { act_on_both(admin, edit before, action) }
+    statuses = simulate(only: [], () => {
+      tasks.map_index(2, at => send(admin, actions[at], before).status())
+    })
+
+    // Both orders may give the same replies, but then the history tells them apart.
+    history = summaries(admin)
+    fitting = [(0, 1), (1, 0)].filter_map(((first, second)) => {
+      var expected = copy before
+      fits = statuses[first] == expected.act(actions[first])
+        and statuses[second] == expected.act(actions[second])
+        and history == expected.past.flat_map(change => change.entries)
+      if fits { expected } else { none }
+    })
+
+    expect not fitting.is_empty()
+    expect_same_state(admin, fitting[0])
+  })
+}
+
+test "a person's rename races a change to either name, or to their group" {
+  set_time_limit(5m)
+  other = each(
+    Action.rename_person(:ann, :cy),
+    Action.grant_person(:paint, :bo),
+    Action.join(:math, :bo),
+    Action.revoke_group(:cad, :art),
+  )
+  race_by_hand([:remove_person(:cy)], [:rename_person(:bo, :cy), other])
+}
+
+test "a group's rename races a change to its grants or its members" {
+  set_time_limit(5m)
+  other = each(
+    Action.grant_group(:paint, :art),
+    Action.join(:art, :cy),
+    Action.leave(:art, :bo),
+    Action.remove_person(:bo),
+  )
+  race_by_hand([:remove_group(:math), :buy(:cad)], [:rename_group(:art, :math), other])
 }
