@@ -1,5 +1,5 @@
 #!/usr/bin/env python3
-"""Sends a directory that nearly fills a request, and then changes a product that all of it holds."""
+"""Sends a directory that nearly fills a request, and then changes a product and renames a group that all of it has."""
 import json
 import os
 import sys
@@ -38,5 +38,17 @@ with server(int(os.environ["PORT"])) as admin:
     assert len(changes["taken"]) == len(changes["freed"]) == 1000
     assert admin.ok("GET", "/products/mail")["assigned"] == STAFF
 
-    admin.ok("DELETE", "/groups/staff")
+    renamed = directory(1000)
+    renamed["groups"]["all-staff"] = everyone = renamed["groups"].pop("staff")
+    assert admin.call("POST", "/groups/staff/renames", {"name": "all-staff"})[0] == 204
+    assert {member["name"] for member in admin.pages("/groups/all-staff/members", "limit=1000")} == set(everyone)
+
+    assert admin.call("POST", f"/people/{everyone[0]}/renames", {"name": "ann.lee"})[0] == 204
+    renamed = json.loads(json.dumps(renamed).replace(f'"{everyone[0]}"', '"ann.lee"'))
+    plan = script.ok("POST", "/reconcile", renamed)
+    assert plan["products"] == plan["directory"]["members"] == []
+    mail = admin.ok("GET", "/products/mail")
+    assert mail["assigned"] == STAFF and mail["groups"] == ["all-staff"]
+
+    admin.ok("DELETE", "/groups/all-staff")
     assert admin.ok("GET", "/products/mail")["assigned"] == 0

@@ -79,10 +79,18 @@ def excess_reads(class_size, are_statistics_current):
     def call(method, path):
         return lambda admin: admin.ok(method, path)
 
+    def rename_and_back(kind, name):
+        def act(admin):
+            admin.ok("POST", f"/{kind}/{name}/renames", {"name": "renamed"})
+            admin.ok("POST", f"/{kind}/renamed/renames", {"name": name})
+        return act
+
     lists = ["people", "groups", "groups/staff/members", "products", "products/mail/seats"]
     acts = {f"list {path}": call("GET", f"/{path}?limit=1000") for path in lists} | {
         "sync nothing": lambda admin: admin.sync(directory(SMALL, class_size)),
         "sync every class": lambda admin: admin.sync(directory(SMALL, 3, first=SMALL)),
+        "rename a member of every class": rename_and_back("people", "head"),
+        "rename staff": rename_and_back("groups", "staff"),
         "remove a member of every class": call("DELETE", "/people/head"),
         "remove every class": lambda admin: admin.sync(directory(0, 0)),
         "remove staff": call("DELETE", "/groups/staff"),
