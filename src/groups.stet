@@ -1,6 +1,6 @@
 // The routes for groups and their members.
 import json { Json }
-import server/db { Page, Tx }
+import server/db { Db, Page, Tx }
 import server/http
 import server/owned
 import server/verbs { Verbs }
@@ -48,6 +48,19 @@ fn remove_group(admin: Admin, edit tx: Tx, group: Name) {
 
 // A name is an id, so this adds the new one, gives it all that the old one had, and removes that.
 fn rename_group(admin: Admin, edit tx: Tx, group: Name, new: NewGroup) {
+  claim if new.name == group { Db.write never called }
+
+  // The new name was free, and gets the old one's source and members.
+  claim before license_store.change_coverage(_, rosters, change) {
+    change == :rename_group(Rename { from: group, to: new.name })
+      and last directory_store.find_group(_, group) returned stored
+      and directory_store.add_group(_, new.name, stored.source) returned _
+      and last directory_store.people_in(_, group) returned people
+      and rosters == [RosterChanges { group: new.name, joined: people, left: [] }]
+  }
+
+  claim before directory_store.remove_groups(_, names) { names == [group] }
+  claim if succeeds and new.name != group { directory_store.remove_groups returned _ }
   claim if succeeds and new.name != group {
     last license_store.change_coverage returned made
       and history_store.record_by_hand(_, _, made) returned _

@@ -43,7 +43,7 @@ pub type Change =
   | rename_person(Rename)
   | rename_group(Rename)
 
-// The names that have no grant after this change, whatever the product.
+// The names that this change takes grants from.
 pub fn Change.former_grantees(self) -> Grantees {
   match self {
     :revoke(grantees) => grantees
@@ -160,6 +160,16 @@ pub fn License.after(self, change: Change, rosters: Rosters) -> License {
           and not (change is :rename_group(rename) and group == rename.from)))
   }
 
+  // So looking up the products of `former_grantees` finds every one that loses a grant.
+  claim every name: Text {
+    (result.person_grants.has(name)
+        or not @person_grants.has(name)
+        or change.former_grantees().people.has(name))
+      and (result.group_grants.has(name)
+        or not @group_grants.has(name)
+        or change.former_grantees().groups.has(name))
+  }
+
   var next = copy self
   match change {
     :buy(quantity) => maps.add(edit next.purchases, Purchase { seats: quantity })
@@ -209,6 +219,76 @@ pub fn License.apply(edit self, change: Change, rosters: Rosters) -> Difference 
   difference = @difference_to(next)
   self = next
   difference
+}
+
+spec fn Rename.applied_to(self, name: Text) -> Text {
+  if name == @from { @to } else { name }
+}
+
+// If the person has the same groups under the new name, everyone keeps their grant and their seat.
+pub proof fn renaming_a_person_keeps_seats(
+  license: License,
+  rename: Rename,
+  before: Rosters,
+  after: Rosters,
+) {
+  require every person: Text { license.seats.has(person) == license.covers(person, before) }
+  require rename.from != rename.to and not license.covers(rename.to, before)
+  require every group: Text, person: Text {
+    not is_member(rename.from, group, after)
+      and (person == rename.to
+        or is_member(rename.applied_to(person), group, after) == is_member(person, group, before))
+  }
+
+  claim if license.after(:rename_person(rename), after) returns next {
+    not next.seats.has(rename.from)
+      and not next.person_grants.has(rename.from)
+      and every person: Text {
+        person == rename.to
+          or (next.seats.has(rename.applied_to(person)) == license.seats.has(person)
+            and next.person_grants.has(rename.applied_to(person))
+              == license.person_grants.has(person))
+      }
+  }
+
+  // So it needs no spare seat.
+  claim if license.after(:rename_person(rename), after) returns next {
+    next.seats.size <= license.seats.size
+  }
+
+  if license.after(:rename_person(rename), after) returns next {
+    spec back = Rename { from: rename.to, to: rename.from }
+    prove not next.seats.has(rename.from)
+    prove every person: Text {
+      if next.seats.has(person) { license.seats.has(back.applied_to(person)) }
+    }
+
+    pigeonhole(next.seats.keys(), person => back.applied_to(person), license.seats.keys())
+  }
+}
+
+// If the group has the same members under the new name, it keeps its grant, and no seat moves.
+pub proof fn renaming_a_group_keeps_seats(
+  license: License,
+  rename: Rename,
+  before: Rosters,
+  after: Rosters,
+) {
+  require every person: Text { license.seats.has(person) == license.covers(person, before) }
+  require rename.from != rename.to and not license.group_grants.has(rename.to)
+  require every group, _ in license.group_grants {
+    every person: Text {
+      is_member(person, rename.applied_to(group), after) == is_member(person, group, before)
+    }
+  }
+
+  claim if license.after(:rename_group(rename), after) returns next {
+    not next.group_grants.has(rename.from) and every name: Text {
+      next.seats.has(name) == license.seats.has(name)
+        and (name == rename.to
+          or next.group_grants.has(rename.applied_to(name)) == license.group_grants.has(name))
+    }
+  }
 }
 
 pub spec fn Difference.is_between(self, before: License, after: License) -> Bool {

@@ -1,6 +1,6 @@
 // The routes for people.
 import json { Json }
-import server/db { Page, Tx }
+import server/db { Db, Page, Tx }
 import server/http
 import server/owned
 import server/verbs { Verbs }
@@ -70,6 +70,20 @@ fn remove_person(admin: Admin, edit tx: Tx, person: Name) {
 // A name is an id, so this adds the new one, gives it all that the old one had, and removes that.
 // Each seat is freed and taken in one change, so no spare one is needed.
 fn rename_person(admin: Admin, edit tx: Tx, person: Name, new: NewPerson) {
+  claim if new.name == person { Db.write never called }
+
+  // The new name was free, and gets the old one's source, and its place in each of its groups.
+  claim before license_store.change_coverage(_, rosters, change) {
+    change == :rename_person(Rename { from: person, to: new.name })
+      and last directory_store.find_person(_, person) returned stored
+      and directory_store.add_person(_, new.name, stored.source) returned _
+      and last directory_store.groups_of(_, person) returned joined
+      and rosters
+        == joined.map(group => RosterChanges { group, joined: [new.name], left: [person] })
+  }
+
+  claim before directory_store.remove_people(_, names) { names == [person] }
+  claim if succeeds and new.name != person { directory_store.remove_people returned _ }
   claim if succeeds and new.name != person {
     last license_store.change_coverage returned made
       and history_store.record_by_hand(_, _, made) returned _
