@@ -11,6 +11,7 @@ import ./history_store
 import ./license { Grantees, Rename }
 import ./license_store
 import ./names { Name }
+import ./reconcile { OfRename }
 
 pub fn add_routes(edit router: http.Router<Text>) {
   router.read("GET /people", list_people)
@@ -98,5 +99,6 @@ fn rename_person(admin: Admin, edit tx: Tx, person: Name, new: NewPerson) {
   rename = Rename { from: person, to: new.name }
   updates = license_store.change_coverage(edit tx, moved, :rename_person(rename))
   directory_store.remove_people(edit tx, [copy person])
-  history_store.record_by_hand(edit tx, admin, updates, [:renamed(rename)])
+  names = OfRename { from: Box.of(rename.from), to: Box.of(rename.to) }
+  history_store.record_by_hand(edit tx, admin, updates, [:renamed(names)])
 }
