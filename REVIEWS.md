@@ -1,5 +1,46 @@
 # Reviews
 
+## 2027-01-07, of ef43d2b
+A second review of the same code, where the one below didn't look. Two bugs, both about what has to wait for a long sync. I found no lost data, and no wrong answer outside the cases that are listed for the owner. The bug of the review below is still open.
+
+Both start from **this sync**, on `stet run`'s Postgres 15 and empty data. Add the group `staff` and 20 products, `t0` to `t19`. Buy 140,010 seats of each, and grant each to `staff`. Then have a key reconcile and sync the directory below. That's 2.8 million seats, which is within README.md's limits, and takes about 70 s.
+
+    people = [f"p{i}@example.org" for i in range(140_000)]
+    directory = {"people": people, "groups": {"staff": people}}
+
+### Bug 1: a long sync holds off a change by hand until it ends
+**Input.** 20 s into the sync, an administrator on a second copy sends `POST /products/t0/purchases` with `{"seats": 1}`, and nothing else.
+
+**The right answer** is a 204 while the sync is still running. NOTES.md says "A long sync doesn't hold off changes by hand, while Postgres has room for their locks", and the tickets in e00c614 and 6bff858 both ask for that. This was the only change, so there was room.
+
+**What it did.** The purchase waited 55 s, and got its 204 only as the sync ended. README.md says that a sync may take nine minutes. With 14 such purchases waiting, `POST /login` and `GET /people/:person` on that copy also hung, for 39 s, though `/healthz` answered 200 at once.
+
+It also happens with one copy, 60,000 people and 8 products, where buying `t0` waited 8 s. There, buying `t7` at the same point took 0.02 s. A second change by hand can end the wait early, so send just the one.
+
+### Bug 2: a key can't be revoked during its own long sync
+**Input.** 5 s into the sync, an administrator sends `DELETE /keys/:id` for that key.
+
+**The right answer** is a 204, even if it has to wait, as removing an administrator does. It's how to stop a stolen key, and neither README.md nor NOTES.md says that it can fail.
+
+**What it did.** It hung for 30 s and got 503 "it can't be done now". The key was still listed as active, and its next `/reconcile` got 200. A second try got 204, since by then the sync had less than 30 s to go. Likewise, when an administrator ran the sync, their `POST /password` hung for 60 s and got 503.
+
+### For the owner to decide
+I saw each of these. The written rules allow them, or don't cover them.
+1. **Changes that have nothing to do with a sync can make it fail.** A sync of 700,000 seats takes about 30 s. Every 10 s, I granted a product that it doesn't touch to someone who was added by hand. It got 503 after 100 s, and saved nothing. NOTES.md only says that it starts again for "a product that it has yet to save".
+2. **An older copy that's left running through the upgrade does more than leave a gap.** README.md says that its changes would be missing from the history. After one gave ann a seat, `GET /people/ann` panicked with 500. I then revoked and granted it on the new version, and the product had 1 assigned, but its `holders` were still empty.
+3. **After a restore from a backup, the history gives out ids again.** A reader who had seen entry 480018 before the restore never got the new entry 480018. README.md says nothing about backups.
+
+### What else I tried
+- An upgrade from 3230f4d, which has no history, after 2,000 random requests. The lists, a session, a key, a plan and an `idempotency-key` all carried over, and the old build then wouldn't start. Then 2,000 more on this build and 5a4dc7d at once, and 1,500 on this one with renames. After each part, the seats matched the grants, and the history and its lookups matched a replay of my own.
+- All of that had an ICU collation that ignores punctuation on the program's text columns, names full of punctuation, and pages of two to seven items. The database's own collation was still C.
+- SIGTERM, a client that hangs up, a cut database connection and a frozen copy, each during a sync. It was saved whole or not at all, and a retry got the right answer.
+- Revoking a key while it sends short syncs from up to eight connections, and removing an administrator who sends them from four. Neither was held up.
+- A removed administrator's name in other capitals or with spaces, and exports that are chunked, gzipped, in UTF-16 or too large, or have a byte order mark.
+- Timing the lookups and the large changes by hand after a pilot of 10 people grew to 140,000, with old and new statistics.
+- The three slow/ scripts, which pass.
+
+I tried `pgbouncer=true`, but not a real pooler or a failover.
+
 ## 2027-01-07, of 5c766f4
 One bug, which is about speed. I found no wrong answer and no lost data.
 
