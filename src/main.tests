@@ -1657,6 +1657,66 @@ test "a removal can outwait the longest change that the leaver may have under wa
     and allowed > longest
 }
 
+// ## During a long sync
+
+// Has a sync replace bo with cy, and stalls it as it removes bo, when it has already saved cad. It
+// goes on once it has been stalled for that long. Returns its reply, and what `meanwhile` did.
+fn during_sync<R: Owned>(
+  syncer: TestClient,
+  stalled_for: Duration,
+  meanwhile: concurrent fn() -> R,
+) -> (Reply, R) {
+  plan = syncer.post("/reconcile", cy_replaces_bo)
+  (_, synced, result) = tasks.all(
+    () => lock_person("bo", stalled_for),
+    () => {
+      wait(1s)
+      apply(syncer.with_timeout(30m), plan, cy_replaces_bo)
+    },
+    () => {
+      wait(5s)
+      meanwhile()
+    },
+  )
+  (synced, result)
+}
+
+fn lock_person(name: Str, lasting: Duration) {
+  var own = test_db.of_scene()
+  own.idle_transaction_timeout = none
+  with db.Pool = db.new_pool(), db.Db = own {
+    db.transaction_no_retry(tx => {
+      _ = tx.one<Text>(db.unchecked("select name from person where name = {name} for key share"))
+      wait(lasting)
+    })
+  }
+}
+
+test "a key is revoked during its own long sync, and saves nothing afterward" {
+  with_server(admin => {
+    set_up_school(admin)
+    key = add_key(admin)
+    script = script_with(key)
+    (synced, (revoked, rows)) = during_sync(script, 2m, () => {
+      (admin.with_timeout(30m).delete("/keys/{key.text_at("id")}"), stored_rows())
+    })
+
+    expect revoked.status() == 204 and synced.status() == 200 and stored_rows() == rows
+    expect script.post("/reconcile", cy_replaces_bo).status() == 401
+  })
+}
+
+test "an administrator changes their password during their own long sync" {
+  with_server(admin => {
+    set_up_school(admin)
+    (synced, changed) =
+      during_sync(admin, 2m, () => change_password(admin.with_timeout(30m), "a newer secret"))
+
+    expect changed.status() == 200 and synced.status() == 200
+    expect log_in(password).status() == 401 and log_in("a newer secret").status() == 200
+  })
+}
+
 // ## Against the model
 
 data SentDirectory is Json { people: List<Text>, groups: Map<Text, List<Text>> }
