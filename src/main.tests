@@ -1717,6 +1717,69 @@ test "an administrator changes their password during their own long sync" {
   })
 }
 
+type Ending = revocation | logout | new_password | removal
+
+// Returns a second administrator, and a caller whose access this would end.
+fn parties_to(ending: Ending, root: TestClient) -> (TestClient, TestClient) {
+  second = add_admin("second")
+  (second, if ending is :revocation { script_with(add_key(root)) } else { root })
+}
+
+fn end_access(ending: Ending, caller: TestClient, second: TestClient) -> Reply {
+  (own, other) = (caller.with_timeout(30m), second.with_timeout(30m))
+  match ending {
+    :revocation => other.delete("/keys/{listed(other, "/keys", "id")[0]}")
+    :logout => own.post("/logout", "")
+    :new_password => change_password(own, "a newer secret")
+    :removal => remove_admin(other, "root", password_of("second"))
+  }
+}
+
+test "whatever ends a caller's access outwaits their longest sync, and then they save nothing" {
+  set_time_limit(5m)
+  ending = each(Ending.all)
+  longest = license_work.time_limit else panic("a sync has a time limit")
+  with_server(root => {
+    set_up_school(root)
+    (second, caller) = parties_to(ending, root)
+    (synced, (ended, rows)) =
+      during_sync(caller, longest - 10s, () => (end_access(ending, caller, second), stored_rows()))
+
+    expect ended.status() == if ending is :new_password { 200 } else { 204 }
+    expect synced.status() == 200
+    directory = `{"people":["ann"],"groups":{"art":["ann"]}}`
+    expect apply(caller, second.post("/reconcile", directory), directory).status() == 401
+    expect stored_rows() == rows
+  })
+}
+
+// Expects a login and reads of each kind to be answered at once.
+fn expect_prompt_service(name: Str = "root", typed: Str = password) {
+  began = Clock.monotonic()
+  reader = as_user("reader").with_login(log_in(typed, name))
+  for path in ["/groups", "/history", "/people/ann"] { expect reader.get(path).status() == 200 }
+  expect Clock.monotonic() - began < 2s
+}
+
+test "others can sign in, however often someone asks to end a syncing caller's access" {
+  set_time_limit(5m)
+  ending = each(Ending.all)
+  with_server(root => {
+    set_up_school(root)
+    (second, caller) = parties_to(ending, root)
+    (synced, statuses) = during_sync(caller, 2m, () => tasks.map_index(21, at => {
+      wait(at * 100ms)
+      if at < 20 { return end_access(ending, caller, second).status() }
+      expect_prompt_service("second", password_of("second"))
+      200
+    }))
+
+    expect synced.status() == 200 and statuses[0] is 200 | 204
+    expect statuses.all(status => status < 500)
+    expect caller.post("/reconcile", cy_replaces_bo).status() == 401
+  })
+}
+
 // ## Against the model
 
 data SentDirectory is Json { people: List<Text>, groups: Map<Text, List<Text>> }
