@@ -20,6 +20,7 @@
 14. A sync's entries are exactly the seats and revoked grants that its plan listed.
 15. After a rename, everyone has the groups, grants and seats that they had before, under the new name where it changed.
 16. A rename happens whole, or not at all.
+17. A key can be revoked during any sync, and saves nothing once that's answered.
 
 ## Other rules
 - One copy of the data serves one organization, and its staff don't sign in.

@@ -9,12 +9,11 @@ import server/members_sql
 import server/verbs { Verbs }
 import ./access { Admin, accounts }
 
-// A removal waits for the leaver's changes that are under way, so it has to outlast the longest.
-pub const removal_options = http.Options { ..members.slow, time_limit: 22m }
-
 pub fn add_routes(edit router: http.Router<Text>) {
   router.read("GET /admins", list_admins)
-  router.with(removal_options, group => group.write("POST /admins/removals", remove_admin))
+  router.with(members.slow, group => {
+    group.with(access.outlasts_changes, inner => inner.write("POST /admins/removals", remove_admin))
+  })
 }
 
 data ListedAdmin is Json { name: Text }
@@ -41,7 +40,9 @@ fn remove_admin(admin: Admin, request: Request, removal: Removal) {
   // Postgres would reject a name that has a NUL, instead of finding nobody.
   if removal.name.has(0) { fail unknown_admin() }
   leaver = members_sql.by_name(removal.name) else fail unknown_admin()
-  db.transaction(tx => remove_other(edit tx, admin.id, leaver.id))
+  access.one_at_a_time("remove {leaver.id}", () => {
+    db.transaction(tx => remove_other(edit tx, admin.id, leaver.id))
+  })
 }
 
 fn unknown_admin() -> error.Error {

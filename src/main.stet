@@ -12,6 +12,7 @@ import server/http
 import server/members
 import server/session
 import server/session_sql
+import server/slots
 import ./access
 import ./admins
 import ./database
@@ -116,7 +117,7 @@ fn main() {
   account.reserve_hash_memory()
   session.bearer_only()
 
-  with Db = opened, session.Sessions = session_sql.in_db() {
+  with Db = opened, session.Sessions = session_sql.in_db(), slots.Slots = slots.SlotTable.new() {
     members.add_admin_from_env("ADMIN_NAME", "ADMIN_PASSWORD", access.accounts, access.admin_role)
 
     // Up to four cores serve requests, and share the database's connections.

@@ -1653,7 +1653,7 @@ test "logging in or changing the password as one is removed keeps no access" {
 // slow/removal_during_sync.py tries this with a real sync.
 test "a removal can outwait the longest change that the leaver may have under way" {
   expect license_work.time_limit is some(longest)
-    and admins.removal_options.time_limit is some(allowed)
+    and access.outlasts_changes.time_limit is some(allowed)
     and allowed > longest
 }
 

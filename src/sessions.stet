@@ -9,10 +9,10 @@ import ./access { accounts }
 pub fn add_routes(edit router: http.Router<Text>) {
   router.with(members.slow, group => {
     group.write("POST /login", log_in)
-    group.write("POST /password", change_password)
+    group.with(access.outlasts_changes, inner => inner.write("POST /password", change_password))
   })
 
-  router.write("POST /logout", log_out)
+  router.with(access.outlasts_changes, group => group.write("POST /logout", log_out))
 }
 
 // The library slows down whoever guesses passwords.
@@ -21,18 +21,21 @@ fn log_in(_: Anyone<NoLimit>, request: Request) -> Response {
 }
 
 fn log_out(caller: SignedIn<Text>, request: Request) -> Response {
-  members.log_out(request, caller, accounts)
+  access.one_at_a_time("log out {caller.id}", () => members.log_out(request, caller, accounts))
 }
 
 data NewPassword is Json { old_password: Password, new_password: Password }
 
 fn change_password(caller: SignedIn<Text>, request: Request, form: NewPassword) -> Response {
-  members.new_password(
-    request,
-    caller,
-    form.old_password,
-    form.new_password,
-    accounts,
-    (_, member) => { member.to_response() },
+  access.one_at_a_time(
+    "password of {caller.id}",
+    () => members.new_password(
+      request,
+      caller,
+      form.old_password,
+      form.new_password,
+      accounts,
+      (_, member) => { member.to_response() },
+    ),
   )
 }

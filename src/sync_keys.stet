@@ -19,7 +19,7 @@ const device: Str = "directory-sync"
 pub fn add_routes(edit router: http.Router<Text>) {
   router.read("GET /keys", list_keys)
   router.with(members.slow, group => group.write("POST /keys", add_key))
-  router.write("DELETE /keys/:id", revoke_key)
+  router.with(access.outlasts_changes, group => group.write("DELETE /keys/:id", revoke_key))
 }
 
 data KeyList is Json { items: List<Key> }
@@ -50,7 +50,9 @@ fn add_key(caller: SignedIn<Text>, request: Request, new: NewKey) -> Response {
 // An unknown id gets 404, so that a mistyped one can't pass for a revoked key.
 fn revoke_key(_: Admin, id: Text) {
   if not api_keys_sql.list_device_keys(device).any(key => key.id == id) { fail error.not_found() }
-  db.transaction(tx => api_keys_sql.revoke_device_keys(edit tx, device, id))
+  access.one_at_a_time("revoke {id}", () => {
+    db.transaction(tx => api_keys_sql.revoke_device_keys(edit tx, device, id))
+  })
 }
 
 // Fails with 401 if the key has been revoked since its request was sent.
