@@ -860,6 +860,65 @@ test "a plan is judged by the people who are there when it's applied" {
   })
 }
 
+// Gives the scene the administrator and a key. All of p1 to p100 hold mail, through staff.
+fn with_mail_for_staff(scene: fn(TestClient, TestClient)) {
+  with_server(admin => {
+    script = script_with(add_key(admin))
+    _ = run_sync(script, staff_up_to(100))
+    add_product(admin, "mail", 100)
+    expect grant(admin, "mail", "staff").status() == 204
+    scene(admin, script)
+  })
+}
+
+// It always lists all 100 people.
+fn staff_up_to(last: Int) -> Text { export_of(staff(1, 100), "staff", staff(1, last)) }
+
+test "an export that empties a group waits for an administrator, who applies the key's plan" {
+  with_mail_for_staff((admin, script) => {
+    plan = script.post("/reconcile", staff_up_to(0))
+    expect held_back(script, plan, staff_up_to(0))
+      == "Only an administrator can apply this plan, since it removes more than half of a "
+        + "product's assigned seats."
+    expect plan.json_at("needs_administrator") == `["many_seats_freed"]`
+    expect admin.get("/products/mail").int_at("assigned") == 100
+    expect script.post("/reconcile", empty_export).json_at("needs_administrator")
+      == `["group_grant_revoked","many_people_removed","many_seats_freed"]`
+
+    expect apply(admin, plan, staff_up_to(0)).status() == 200
+    expect holders(admin, "mail").is_empty()
+  })
+}
+
+test "a key may free half of a product's seats, and no more" {
+  with_mail_for_staff((admin, script) => {
+    _ = held_back(script, script.post("/reconcile", staff_up_to(49)), staff_up_to(49))
+    expect run_sync(script, staff_up_to(50)).json_at("needs_administrator") == "[]"
+    expect admin.get("/products/mail").int_at("assigned") == 50
+  })
+}
+
+fn with_lab(members: List<Text>) -> Text {
+  groups: Map<Text, List<Text>> = Map.of_pairs([("staff", staff(1, 100)), ("lab", members)])
+  json.encode(SentDirectory { people: staff(1, 100), groups })
+}
+
+test "a key may free nine seats of a small product, but not ten, even if it takes as many" {
+  with_mail_for_staff((admin, script) => {
+    _ = run_sync(script, with_lab(staff(1, 10)))
+    add_product(admin, "cad", 10)
+    expect grant(admin, "cad", "lab").status() == 204
+
+    plan = script.post("/reconcile", with_lab(staff(11, 20)))
+    _ = held_back(script, plan, with_lab(staff(11, 20)))
+    expect plan.json_at("needs_administrator") == `["many_seats_freed"]`
+
+    expect admin.put("/products/cad/people/p10", "").status() == 204
+    expect run_sync(script, with_lab([])).json_at("needs_administrator") == "[]"
+    expect holders(admin, "cad") == ["p10"]
+  })
+}
+
 // ## The history
 
 // Returns an entry without its id, time and author, as in "cad taken ann joined_group art".
