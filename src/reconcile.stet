@@ -70,6 +70,10 @@ pub spec fn Plan.removes_many_of(self, synced_people: Int) -> Bool {
   @directory.people.removed.size > max(1, synced_people / 10)
 }
 
+pub spec fn ProductChanges.frees_many_of(self, assigned: Int) -> Bool {
+  @freed.size > max(9, assigned / 2)
+}
+
 // Whether these are just the plan's changes to the licenses. A plan may have millions of seats, so
 // this copies only one product's at a time.
 pub fn Plan.lists_just(self, updates: Map<Text, Update>) -> Bool {

@@ -1,5 +1,5 @@
 import ./directory { NameChanges, Source }
-import ./license { Grant }
+import ./license { Grant, Seat }
 import ./names { Name }
 
 fn listing(product: Text, taken: List<Text>, freed: List<Text>) -> ProductChanges {
@@ -87,4 +87,63 @@ test "removing a group needs an administrator if it has a grant, even one that t
 
   planner.add_product("paint", License { group_grants: Map.of_pairs([("art", Grant {})]) })
   expect planner.finish().needs_administrator == [:group_grant_revoked]
+}
+
+// Where someone stands with cad and its group, before a sync and after it.
+data Standing { has_grant: Bool, was_member: Bool, is_member: Bool, leaves: Bool }
+
+type Headcount = Int where 0 <= it <= 12
+type Cohorts = List<(Standing, Headcount)> where it.size <= 6
+
+fn names_where(everyone: [Standing], is_wanted: fn(Standing) -> Bool) -> List<Name> {
+  var names = List<Name>()
+  for at, standing in everyone {
+    if is_wanted(standing) { names.push(Name("p{at}")) }
+  }
+
+  names
+}
+
+fn license_of(granted: [Name], groups: [Text], holders: [Name]) -> License {
+  License {
+    person_grants: Map.of(granted, name => (Text(name), Grant {})),
+    group_grants: Map.of(groups, group => (group, Grant {})),
+    seats: Map.of(holders, name => (Text(name), Seat {})),
+  }
+}
+
+test "a plan is held back exactly if it frees ten of a product's seats and most of them" (
+  cohorts: Cohorts,
+  is_cad_first: Bool,
+) {
+  everyone = cohorts.flat_map(((standing, count)) => List.filled(count, standing))
+  held = names_where(everyone, it => it.has_grant or it.was_member)
+  kept = names_where(everyone, it => not it.leaves and (it.has_grant or it.is_member))
+  current = Directory {
+    people: Map.of(names_where(everyone, _ => true), name => (Text(name), Source.sync)),
+    groups: Map.of_pairs([("art", Source.sync)]),
+    rosters: Map.of_pairs([("art", Set.of(names_where(everyone, it => it.was_member).map(Text)))]),
+  }
+
+  members = names_where(everyone, it => it.is_member and not it.leaves)
+  exported = Export {
+    people: names_where(everyone, it => not it.leaves),
+    groups: Map.of_pairs([(Name("art"), members)]),
+  }
+
+  // Mail loses only the leavers' seats, and has so many others that they're never most of it.
+  mailed = names_where(everyone, _ => true) + numbered("other", 100)
+  products: List<(Text, License)> = [
+    ("cad", license_of(names_where(everyone, it => it.has_grant), ["art"], held)),
+    ("mail", license_of(mailed, [], mailed)),
+  ]
+
+  var planner = Planner(current, exported)
+  for (name, license) in if is_cad_first { products } else { products.reversed() } {
+    planner.add_product(name, license)
+  }
+
+  freed = held.count(name => not kept.has(name))
+  is_held_back = planner.finish().needs_administrator.any(risk => risk.name == "many_seats_freed")
+  expect is_held_back == (freed > 9 and freed > held.size - freed)
 }

@@ -213,6 +213,15 @@ fn plan_for(edit tx: Tx, exported: Export) -> Plan {
         == result.removes_many_of(stored.people.values().count(source => source == :sync))
   }
 
+  // A plan that a key could apply never frees many of the seats that a product has now.
+  claim if succeeds and result.needs_administrator.is_empty() {
+    every listed in result.products {
+      any license_store.load(_, product) returned stored {
+        product == listed.product and not listed.frees_many_of(stored.seats.size)
+      }
+    }
+  }
+
   current = directory_store.load(edit tx)
   var planner = Planner(current, exported) catch unlisted {
     fail refusals.unlisted_member(unlisted)
