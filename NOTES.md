@@ -21,6 +21,7 @@
 15. After a rename, everyone has the groups, grants and seats that they had before, under the new name where it changed.
 16. A rename happens whole, or not at all.
 17. A key can be revoked during any sync, and saves nothing once that's answered.
+18. No sync by a key frees ten or more seats of a product that are over half of those assigned.
 
 ## Other rules
 - One copy of the data serves one organization, and its staff don't sign in.
@@ -35,7 +36,7 @@
 - A sync replaces the members of each group that it lists, including any who were added by hand. Each member has to be among its `people`, or it gets 400. Repeats in a list are ignored.
 - A plan doesn't expire. It can be applied whenever the directory would make the same changes, as after buying the seats that it was short of.
 - Whether a plan needs an administrator is judged when it's applied, after `stale_plan` and `not_enough_seats`. It's no part of the plan's id.
-- Each sync is judged alone, so a stolen key can remove everyone a tenth at a time. The history shows what it revoked.
+- Each sync is judged alone, so a stolen key can remove everyone a tenth at a time, or free a product's seats half at a time. The history shows what it revoked.
 - A long sync doesn't hold off changes by hand, while Postgres has room for their locks. It starts again whenever one changes a product that it has yet to save, and after about ten tries gets 503 and saves nothing.
 - Making a sync key takes the administrator's password. The key works until it's revoked, even after a new password or the removal of its maker.
 - Nobody can sign up. If the administrator's password is lost, start the server with a new ADMIN_NAME and ADMIN_PASSWORD. That adds another administrator, who can then remove the first.

@@ -329,6 +329,13 @@ pub fn Model.needs_administrator(self, listing: Listing) -> List<Text> {
   }
 
   if removed > 1 and removed > @synced_people.size / 10 { reasons.push("many_people_removed") }
+  frees_many = Product.all.any(product => {
+    held = @holders(product)
+    freed = held.count(person => not next.holders(product).has(person))
+    freed > 9 and freed > held.size / 2
+  })
+
+  if frees_many { reasons.push("many_seats_freed") }
   reasons
 }
 

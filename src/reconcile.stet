@@ -51,7 +51,7 @@ fn ProductChanges.difference(self) -> Difference {
 pub data ProductShortage is Json { product: Text, needed: Int, purchased: Int }
 
 // What a plan may do that's too costly to undo for a key to be trusted with it.
-pub type Risk = group_grant_revoked | many_people_removed
+pub type Risk = group_grant_revoked | many_people_removed | many_seats_freed
 
 // `products` has only those that change. A plan with any shortage can't be applied.
 pub data Plan is Json {
@@ -88,8 +88,9 @@ pub type Planner {
   rosters: Rosters,
   removed: Grantees,
   synced_people: Size,  // how many had the source `sync` beforehand
-  products: List<ProductChanges> = [],
+  pub readonly products: List<ProductChanges> = [],
   shortages: List<ProductShortage> = [],
+  pub readonly frees_many_seats: Bool = false,  // of any one of those products
 }
   claim every name: Text {
     @removed.people.has(name) == @directory.people.removed.has(name)
@@ -98,6 +99,7 @@ pub type Planner {
 
 pub fn Planner.new(current: Directory, exported: Export) -> Planner {
   claim if succeeds { result.products.is_empty() and result.shortages.is_empty() }
+  claim if succeeds { not result.frees_many_seats }
   claim if succeeds {
     result.synced_people == current.people.values().count(source => source == :sync)
   }
@@ -206,17 +208,25 @@ spec fn Planner.is_explained(self, listed: ProductChanges, license: License) -> 
 }
 
 pub fn Planner.add_product(edit self, product: Text, current: License) {
-  claim identical(self, Planner { ..old self, products: @products, shortages: @shortages })
+  claim identical(self, Planner {
+    ..old self,
+    products: @products,
+    shortages: @shortages,
+    frees_many_seats: @frees_many_seats,
+  })
 
   // A product is only left out if nothing about it changes.
   claim if @products.size == (old @products).size {
-    @products == old @products and (old self).spares(current)
+    @products == old @products
+      and (old self).spares(current)
+      and @frees_many_seats == old @frees_many_seats
   } else {
     @products.last() is some(listed)
       and @products == old @products + [listed]
       and listed.product == product
       and (old self).would_make(listed, current)
       and (old self).is_explained(listed, current)
+      and @frees_many_seats == (old @frees_many_seats or listed.frees_many_of(current.seats.size))
   }
 
   // A product that's within its limit gets a shortage exactly if the sync would take it over.
@@ -244,6 +254,8 @@ pub fn Planner.add_product(edit self, product: Text, current: License) {
     })
   }
 
+  freed = listed.freed.size
+  if freed >= 10 and 2 * freed > current.seats.size { @frees_many_seats = true }
   @products.push(listed)
 }
 
@@ -334,6 +346,7 @@ fn Planner.risks(self) -> List<Risk> {
 
   leavers = @directory.people.removed.size
   if leavers >= 2 and 10 * leavers > @synced_people { risks.push(:many_people_removed) }
+  if @frees_many_seats { risks.push(:many_seats_freed) }
   risks
 }
 
@@ -346,6 +359,7 @@ pub fn Planner.finish(take self) -> Plan {
   claim result.needs_administrator
     == (if result.revokes_group_grant() { [Risk.group_grant_revoked] } else { [] })
       + (if result.removes_many_of(old @synced_people) { [Risk.many_people_removed] } else { [] })
+      + (if old @frees_many_seats { [Risk.many_seats_freed] } else { [] })
   claim result.id == codec.hex(sha256.sha256(text_of(result.directory, result.products)))
 
   id = codec.hex(sha256.sha256(text_of(@directory, @products)))

@@ -144,6 +144,6 @@ test "a plan is held back exactly if it frees ten of a product's seats and most 
   }
 
   freed = held.count(name => not kept.has(name))
-  is_held_back = planner.finish().needs_administrator.any(risk => risk.name == "many_seats_freed")
+  is_held_back = planner.finish().needs_administrator.has(:many_seats_freed)
   expect is_held_back == (freed > 9 and freed > held.size - freed)
 }

@@ -26,6 +26,7 @@ pub fn unlisted_member(member: UnlistedMember) -> error.Error {
 table harm_of(risk: Risk) -> Str {
   :group_grant_revoked => "a group to which a product is granted"
   :many_people_removed => "more than a tenth of the synced people"
+  :many_seats_freed    => "more than half of a product's assigned seats"
 }
 
 pub fn needs_administrator(risks: [Risk]) -> error.Error {

@@ -230,6 +230,11 @@ fn plan_for(edit tx: Tx, exported: Export) -> Plan {
   products = license_store.product_names(edit tx)
   for at, product in products {
     invariant every done in 0..at { Planner.add_product(_, products[done]) returned _ }
+    invariant planner.frees_many_seats or every listed in planner.products {
+      any license_store.load(_, loaded) returned stored {
+        loaded == listed.product and not listed.frees_many_of(stored.seats.size)
+      }
+    }
 
     planner.add_product(product, license_store.load(edit tx, product))
   }
