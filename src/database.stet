@@ -1,5 +1,6 @@
 // The database and its tables.
 import settings
+import sql
 import server/api_keys_sql
 import server/db { Tx }
 import server/db_group
@@ -29,6 +30,17 @@ fn preferring_indexes(url: settings.Postgres) -> settings.Postgres {
 // locks. Hashing or encoding the largest plan can take longer than that on a busy machine.
 pub fn allow_long_pauses(edit tx: Tx) {
   _ = tx.one<Text>("select set_config('idle_in_transaction_session_timeout', '30s', true)")
+}
+
+pub type NameTest {}
+
+// Put this after a column, in place of `= any`, if the list may be long and the table has several
+// indexes. Postgres may keep a plan that finds rows by another column, and compares each with every
+// name in turn. So a long list goes in a subquery, which `is true` stops it from turning into a
+// join, and which it then hashes. That can't use the column's index, as a short list should.
+pub fn is_among(names: [Text]) -> sql.Fragment<NameTest> {
+  if names.size <= 100 { return "= any({names})" }
+  "in (select unnest((select {names}::text[]))) is true"
 }
 
 pub type Migrations {}

@@ -5,6 +5,7 @@ import json { Json }
 import sql { Row }
 import server/db { Tx }
 import server/tables
+import ./database { is_among }
 import ./directory { Directory, Source }
 import ./license { Rosters }
 import ./names { Name }
@@ -138,7 +139,7 @@ pub fn add_members(edit tx: Tx, group: Text, members: [Text]) {
 pub fn remove_members(edit tx: Tx, group: Str, members: [Text]) {
   if members.is_empty() { return }
   tx.execute(
-    "delete from {Memberships.rows()} where group_name = {group} and person = any({members})"
+    "delete from {Memberships.rows()} where group_name = {group} and person {is_among(members)}"
   )
 }
 

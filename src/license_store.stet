@@ -5,6 +5,7 @@ import sql { Row }
 import server/db { Tx }
 import server/db_group
 import server/tables
+import ./database { is_among }
 import ./directory { RosterChanges }
 import ./directory_store
 import ./license { Change, Grant, Grantees, License, Purchase, Rosters, Seat, Shortage, Update }
@@ -83,8 +84,8 @@ pub fn product_names(edit tx: Tx) -> List<Text> {
 // Returns the products that are granted to any of these people directly, or to any of these groups.
 fn products_granted_to(edit tx: Tx, people: [Text], groups: [Text]) -> List<Text> {
   tx.all<Text>("""
-    select product from {PersonGrants.rows()} where person = any({people})
-    union select product from {GroupGrants.rows()} where group_name = any({groups})
+    select product from {PersonGrants.rows()} where person {is_among(people)}
+    union select product from {GroupGrants.rows()} where group_name {is_among(groups)}
     order by product
     """)
 }

@@ -446,6 +446,22 @@ test "a sync leaves what was added by hand, apart from a leaver's place in it" {
   })
 }
 
+test "a sync takes a long list of people out of a group, and revokes a long list's grants" {
+  with_server(admin => {
+    var groups = Map.of(staff(1, 150), name => (name, List<Text>()))
+    groups["staff"] = staff(1, 150)
+    _ = run_sync(admin, json.encode(SentDirectory { people: staff(1, 150), groups }))
+    for product in ["cad", "mail", "paint"] { add_product(admin, product, 150) }
+    expect grant(admin, "mail", "staff").status() == 204
+    expect grant(admin, "paint", "p150").status() == 204
+    expect admin.put("/products/cad/people/p150", "").status() == 204
+
+    _ = run_sync(admin, export_of(staff(1, 2), "staff", staff(1, 2)))
+    expect holders(admin, "mail") == ["p1", "p2"] and holders(admin, "cad").is_empty()
+    expect admin.get("/products/paint").json_at("groups") == "[]"
+  })
+}
+
 test "names that mean something to SQL are synced like any other" {
   with_server(admin => {
     add_product(admin, "null", 2)
