@@ -57,7 +57,33 @@ def password():
     Client(admin.port).ok("POST", "/login", {"name": "root", "password": new})
 
 
-CASES = {case.__name__: case for case in [revocation, password]}
+def purchases():
+    admin.add_product("cad", 100)
+    sync, made = start_sync(script, products=5), 0
+    while not sync.done():
+        assert timed(admin, "POST", "/products/cad/purchases", {"seats": 1})[0] == 204
+        made += 1
+        time.sleep(1)
+    assert sync.result() == 200 and assigned() == 700_000
+    assert admin.ok("GET", "/products/cad")["purchased"] == 100 + made
+    assert [entry["seats"] for entry in admin.pages("/history", "product=cad")] == [100] + [1] * made
+
+
+def grants():
+    admin.add_product("cad", 100)
+    temps = [f"temp{number:02}" for number in range(100)]
+    for temp in temps:
+        admin.ok("POST", "/people", {"name": temp})
+    sync, made = start_sync(script, products=5), 0
+    while not sync.done():
+        assert timed(admin, "PUT", f"/products/cad/people/{temps[made]}")[0] == 204
+        made += 1
+        time.sleep(3)
+    assert sync.result() == 200
+    assert [seat["person"] for seat in admin.pages("/products/cad/seats")] == temps[:made]
+
+
+CASES = {case.__name__: case for case in [revocation, password, purchases, grants]}
 if len(sys.argv) != 2 or sys.argv[1] not in CASES:
     sys.exit(f"name one case: {', '.join(CASES)}")
 
