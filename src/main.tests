@@ -1761,7 +1761,7 @@ fn lock_person(name: Str, lasting: Duration) {
   own.idle_transaction_timeout = none
   with db.Pool = db.new_pool(), db.Db = own {
     db.transaction_no_retry(tx => {
-      _ = tx.one<Text>(db.unchecked("select name from person where name = {name} for key share"))
+      _ = tx.one<Text>(db.unchecked("select name from person where name = {name} for update"))
       wait(lasting)
     })
   }
@@ -1852,6 +1852,65 @@ test "others can sign in, however often someone asks to end a syncing caller's a
     expect synced.status() == 200 and statuses[0] is 200 | 204
     expect statuses.all(status => status < 500)
     expect caller.post("/reconcile", cy_replaces_bo).status() == 401
+  })
+}
+
+// Makes the change of that kind which has this number. None alters the plan to replace bo with cy.
+type Unrelated =
+  | purchase
+  | retirement
+  | grant
+  | group_grant
+  | joining
+  | newcomer
+  | renaming
+  | leaver
+
+fn change_unrelated(kind: Unrelated, admin: TestClient, number: Int) -> Reply {
+  temp = "temp{number}"
+  match kind {
+    :purchase => buy(admin, "paint", 1)
+    :retirement => retire(admin, "paint", 1)
+    :grant => admin.put("/products/paint/people/{temp}", "")
+    :group_grant => grant(admin, "paint", temp)
+    :joining => join(admin, "club", temp)
+    :newcomer => add(admin, "/people", "new{number}")
+    :renaming => rename(admin, "/people/{temp}", "new{number}")
+    :leaver => admin.delete("/people/{temp}")
+  }
+}
+
+test "a sync goes through, however often a change that leaves its plan as it was is made" {
+  set_time_limit(5m)
+  kind = each(Unrelated.all)
+  with_server(admin => {
+    set_up_school(admin)
+    add_product(admin, "paint", 100)
+    add_group(admin, "club", [])
+    expect grant(admin, "paint", "club").status() == 204
+    rounds = 20
+    for number in 0..rounds {
+      add_people(admin, ["temp{number}"])
+      add_group(admin, "temp{number}", [])
+    }
+
+    // Each round's lock queues behind the sync, so every try is stalled while a change is made.
+    plan = admin.post("/reconcile", cy_replaces_bo)
+    tasks.each_index(1 + 2 * rounds, at => {
+      round = at / 2
+      if round == rounds {
+        wait(1s)
+        expect apply(admin.with_timeout(30m), plan, cy_replaces_bo).status() == 200
+      } else if at % 2 == 0 {
+        wait(round * 5s)
+        lock_person("bo", if round == 0 { 7s } else { 5s }) catch _ {}  // It fails once bo is gone.
+      } else {
+        wait(round * 5s + 3s)
+        expect change_unrelated(kind, admin, round).status() is 201 | 204
+      }
+    })
+
+    expect holders(admin, "cad") == ["ann", "cy"]
   })
 }
 
