@@ -37,7 +37,7 @@
 - A plan doesn't expire. It can be applied whenever the directory would make the same changes, as after buying the seats that it was short of.
 - Whether a plan needs an administrator is judged when it's applied, after `stale_plan` and `not_enough_seats`. It's no part of the plan's id.
 - Each sync is judged alone, so a stolen key can remove everyone a tenth at a time, or free a product's seats half at a time. The history shows what it revoked.
-- A long sync doesn't hold off changes by hand, while Postgres has room for their locks. It starts again whenever one changes a product that it has yet to save, and after about ten tries gets 503 and saves nothing.
+- Syncs run one at a time, across all copies, and each is judged when its turn comes.
 - Making a sync key takes the administrator's password. The key works until it's revoked, even after a new password or the removal of its maker.
 - Nobody can sign up. If the administrator's password is lost, start the server with a new ADMIN_NAME and ADMIN_PASSWORD. That adds another administrator, who can then remove the first.
 - Any administrator may remove any other, with their own password. A removed administrator's name can't be used again.

@@ -33,7 +33,7 @@ def wait_for_insert(table):
         time.sleep(0.1)
 
 
-with server(port) as first, server(port + 1) as second, ThreadPoolExecutor(1) as pool:
+with server(port) as first, server(port + 1) as second, ThreadPoolExecutor(10) as pool:
     with follower(second) as seen:
         first.ok("POST", "/groups", {"name": "staff"})
         first.add_product("unused", 1)
@@ -45,10 +45,12 @@ with server(port) as first, server(port + 1) as second, ThreadPoolExecutor(1) as
         sync = pool.submit(timed, first, "POST", f"/sync?plan={plan['id']}", directory)
 
         # Three come as it plans, three as it saves seats, and three as it writes its entries.
+        purchases = []
+
         def buy_three():
             for _ in range(3):
                 time.sleep(1)
-                assert timed(second, "POST", "/products/unused/purchases", {"seats": 1}) < 1
+                purchases.append(pool.submit(timed, second, "POST", "/products/unused/purchases", {"seats": 1}))
                 assert not sync.done()
 
         buy_three()
@@ -56,6 +58,9 @@ with server(port) as first, server(port + 1) as second, ThreadPoolExecutor(1) as
             wait_for_insert(table)
             buy_three()
         sync.result()
+
+        # Once one has set the sync back, the rest may wait for it.
+        assert [purchase.result() for purchase in purchases][0] < 1
 
     assert sum(entry["event"] == "taken" for entry in seen) == len(PRODUCTS) * len(people)
     assert seen == list(first.pages("/history"))

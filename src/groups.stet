@@ -12,15 +12,16 @@ import ./license { Grantees, Rename }
 import ./license_store
 import ./names { Name }
 import ./reconcile { InGroup }
+import ./turns
 
 pub fn add_routes(edit router: http.Router<Text>) {
   router.read("GET /groups", list_groups)
-  router.change("POST /groups", add_group)
-  router.change("DELETE /groups/:group", remove_group)
-  router.change("POST /groups/:group/renames", rename_group)
+  turns.add_change(edit router, "POST /groups", add_group)
+  turns.add_change(edit router, "DELETE /groups/:group", remove_group)
+  turns.add_change(edit router, "POST /groups/:group/renames", rename_group)
   router.query("GET /groups/:group/members", list_members)
-  router.change("PUT /groups/:group/members/:person", add_member)
-  router.change("DELETE /groups/:group/members/:person", remove_member)
+  turns.add_change(edit router, "PUT /groups/:group/members/:person", add_member)
+  turns.add_change(edit router, "DELETE /groups/:group/members/:person", remove_member)
 }
 
 fn list_groups(_: Admin, paging: owned.Wanted<1000>) -> Page<Group> {

@@ -13,6 +13,7 @@ import server/members
 import server/session
 import server/session_sql
 import server/slots
+import server/verbs
 import ./access
 import ./admins
 import ./database
@@ -27,6 +28,7 @@ import ./refusals
 import ./sessions
 import ./sync
 import ./sync_keys
+import ./turns
 
 // Whichever route asks, a membership only changes along with the licenses that it reaches.
 claim never uses directory_store.add_members except [license_store.change_coverage]
@@ -70,6 +72,9 @@ claim never uses Db.write except [
   history_store.record_by_hand,
   history_store.record_sync,
 ]
+
+// Every change by hand takes its turn with the syncs. A new key is nothing to them.
+claim never uses verbs.change_once except [turns.add_change, sync_keys.add_key]
 
 // Even a small change loads every seat of the products that it touches, so it needs as much room as
 // the largest directory does.
@@ -117,7 +122,10 @@ fn main() {
   account.reserve_hash_memory()
   session.bearer_only()
 
-  with Db = opened, session.Sessions = session_sql.in_db(), slots.Slots = slots.SlotTable.new() {
+  with settings.Given = settings.give(database.open_for_syncs()),
+      Db = opened,
+      session.Sessions = session_sql.in_db(),
+      slots.Slots = slots.SlotTable.new() {
     members.add_admin_from_env("ADMIN_NAME", "ADMIN_PASSWORD", access.accounts, access.admin_role)
 
     // Up to four cores serve requests, and share the database's connections.

@@ -12,13 +12,14 @@ import ./license { Grantees, Rename }
 import ./license_store
 import ./names { Name }
 import ./reconcile { OfRename }
+import ./turns
 
 pub fn add_routes(edit router: http.Router<Text>) {
   router.read("GET /people", list_people)
-  router.change("POST /people", add_person)
+  turns.add_change(edit router, "POST /people", add_person)
   router.query("GET /people/:person", show_person)
-  router.change("DELETE /people/:person", remove_person)
-  router.change("POST /people/:person/renames", rename_person)
+  turns.add_change(edit router, "DELETE /people/:person", remove_person)
+  turns.add_change(edit router, "POST /people/:person/renames", rename_person)
 }
 
 fn list_people(_: Admin, paging: owned.Wanted<1000>) -> Page<Person> {

@@ -12,18 +12,19 @@ import ./license { Change, Grantees, Quantity }
 import ./license_store { Holder, Product }
 import ./names { Name }
 import ./reconcile { OfGrant, Reason }
+import ./turns
 
 pub fn add_routes(edit router: http.Router<Text>) {
   router.read("GET /products", list_products)
-  router.change("POST /products", add_product)
+  turns.add_change(edit router, "POST /products", add_product)
   router.read("GET /products/:product", show_product)
-  router.change("POST /products/:product/purchases", buy_seats)
-  router.change("POST /products/:product/retirements", retire_seats)
+  turns.add_change(edit router, "POST /products/:product/purchases", buy_seats)
+  turns.add_change(edit router, "POST /products/:product/retirements", retire_seats)
   router.query("GET /products/:product/seats", list_seats)
-  router.change("PUT /products/:product/people/:person", grant_to_person)
-  router.change("DELETE /products/:product/people/:person", revoke_from_person)
-  router.change("PUT /products/:product/groups/:group", grant_to_group)
-  router.change("DELETE /products/:product/groups/:group", revoke_from_group)
+  turns.add_change(edit router, "PUT /products/:product/people/:person", grant_to_person)
+  turns.add_change(edit router, "DELETE /products/:product/people/:person", revoke_from_person)
+  turns.add_change(edit router, "PUT /products/:product/groups/:group", grant_to_group)
+  turns.add_change(edit router, "DELETE /products/:product/groups/:group", revoke_from_group)
 }
 
 fn list_products(_: Admin, paging: owned.Wanted<1000>) -> Page<Product> {

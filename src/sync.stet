@@ -1,6 +1,7 @@
 // The routes that bring the stored people and groups in line with the directory.
 import error
 import json
+import settings
 import server/db { Db, Tx }
 import server/http
 import server/verbs { Verbs }
@@ -15,6 +16,7 @@ import ./license_store
 import ./reconcile { Plan, Planner }
 import ./refusals
 import ./sync_keys
+import ./turns
 
 // A whole directory is far larger than any other request.
 const options = http.Options { caller_kinds: access.syncer_kinds, max_body: 16 << 20 }
@@ -31,10 +33,7 @@ pub fn add_routes(edit router: http.Router<Text>) {
     group.with(reconcile_options, inner => inner.query("POST /reconcile", dry_reconcile))
 
     // A repeat finds its plan out of date, unless all of the changes have since been undone.
-    group.with(
-      sync_options,
-      inner => inner.change_after("POST /sync", submit, apply_sync, key: :ignored),
-    )
+    group.with(sync_options, inner => inner.write("POST /sync", submit))
   })
 }
 
@@ -50,23 +49,23 @@ data Approved is http.Query { plan: Text }
 
 data Submission { by: Actor, approved: Approved, exported: Export }
 
-// The library can't read a key's label inside a transaction, so this runs just before the sync's.
-fn submit(
-  caller: Syncer,
-  _: http.CallKey,
-  take approved: Approved,
-  take exported: Export,
-) -> Submission {
-  claim if succeeds {
-    result.approved == old approved and identical(result.exported, old exported)
+fn submit(caller: Syncer, take approved: Approved, take exported: Export) -> http.Response {
+  claim before apply_sync(syncer, _, given) {
+    identical(syncer, caller)
+      and given.approved == old approved
+      and identical(given.exported, old exported)
   }
 
+  // The library can't read a key's label inside a transaction.
   by = match caller.key_id {
     some(id) => sync_keys.actor(id)
     none => db.snapshot(tx => access.administrator(edit tx, caller.id))
   }
 
-  Submission { by, approved, exported }
+  sent = Submission { by, approved, exported }
+  with Db = settings.Given<db.Database>.get() {
+    turns.run_sync(() => db.transaction(tx => apply_sync(caller, edit tx, sent)))
+  }
 }
 
 fn apply_sync(caller: Syncer, edit tx: Tx, sent: Submission) -> http.Response {

@@ -61,7 +61,7 @@ def reads_of(act):
     return rows_read() - before
 
 
-def excess_reads(class_size, are_statistics_current):
+def excess_reads(class_size, are_statistics_current, only=None):
     """Returns the reads per stored row of each request that makes too many."""
     sql(f"truncate {', '.join(TABLES)}")
     analyze = f"analyze {', '.join(TABLES)}"
@@ -97,7 +97,7 @@ def excess_reads(class_size, are_statistics_current):
     }
     stored = sum(int(sql(f"select count(*) from {table}")) for table in LARGE_TABLES)
     overhead = reads_of(lambda admin: None)
-    reads = {name: (reads_of(act) - overhead) // stored for name, act in acts.items()}
+    reads = {name: (reads_of(act) - overhead) // stored for name, act in acts.items() if name in (only or acts)}
     return {name: count for name, count in reads.items() if count > MOST_READS_PER_ROW}
 
 
@@ -107,7 +107,7 @@ if not shutil.which("psql"):
     sys.exit()
 
 port = int(os.environ["PORT"])
-os.environ["SQL_POOL"] = "3"  # Transactions then share one connection, and so its plans.
+os.environ["SQL_POOL"] = "3"  # Changes by hand then share one connection, and so its plans.
 with server(port):  # This makes the tables.
     for table in TABLES:
         sql(f"alter table {table} set (autovacuum_enabled = off)")
@@ -116,4 +116,9 @@ excess = {
     "empty classes": excess_reads(class_size=0, are_statistics_current=True),
     "new classes": excess_reads(class_size=2, are_statistics_current=False),
 }
+
+# A sync has connections of its own, which `use_the_largest` can't reach, so this keeps their plans.
+sql(f"alter database \"{sql('select current_database()')}\" set plan_cache_mode = force_generic_plan")
+syncs = ["sync nothing", "sync every class", "remove every class"]
+excess["every plan kept"] = excess_reads(class_size=2, are_statistics_current=False, only=syncs)
 assert not any(excess.values()), excess

@@ -1,0 +1,153 @@
+// Keeps syncs and changes by hand out of each other's way. This only decides who waits for whom.
+// Each is still one serializable transaction, and that's what keeps the rules.
+//
+// A sync first runs beside the changes. If Postgres can't put it in order among them, it's set
+// back: it shuts them out, and runs again alone. A change that's shut out is rolled back, and
+// waits without a connection, so that logins and reads still find one.
+import error
+import sql
+import tasks
+import type_parts
+import server/db { Tx }
+import server/http { Input }
+import server/kept_replies
+import server/marks
+import server/repeats
+import server/row
+import server/row_ids { Searchable }
+import server/slots
+import server/verbs { Outcome }
+import ./access { Admin }
+import ./database
+
+// Postgres's advisory locks, which every copy sees. Each lasts until its transaction ends.
+// - `sync`: a sync holds it through all of its tries.
+// - `gate`: every change has to share it, and a sync that was set back holds it.
+type Lock = sync | gate
+
+fn Lock.id(self) -> sql.Fragment<Lock> { "hashtextextended(current_schema() || ' ' || {@name}, 0)" }
+
+fn take_lock(edit tx: Tx, lock: Lock) {
+  _ = tx.one<Int>("select 1 from pg_advisory_xact_lock({lock.id()})")
+}
+
+// ## Syncs
+
+// Runs a sync once any earlier one has ended, on every copy. `attempt` has to try its transaction
+// just once, and not again after a conflict.
+pub fn run_sync<R>(attempt: fn() -> R fails error.Error) -> R {
+  access.one_at_a_time("sync", () => holding(:sync, () => {
+    unless_set_back(attempt) else holding(:gate, () => {
+      // A login or a revocation can still conflict with it.
+      unless_set_back(attempt) else attempt()
+    })
+  }))
+}
+
+// Returns none after a conflict. The library reports that as it does a lost connection, after which
+// it's as safe to try again, provided that nothing was saved.
+fn unless_set_back<R>(attempt: fn() -> R fails error.Error) -> R? {
+  some(attempt()) catch failure {
+    if failure.cause is not :down or not failure.had_no_effect() { fail failure }
+    Log.line("a sync was set back, and starts again alone")
+    none
+  }
+}
+
+// The lock has a connection of its own. A transaction that waited for it would miss the changes
+// that ended meanwhile, and would let it go if it were set back. `f` is canceled if the lock is
+// lost.
+fn holding<R>(lock: Lock, f: fn() -> R fails error.Error) -> R {
+  taken = tasks.Notify.new()
+  tasks.cancel_when(
+    () => {
+      if taken.wait() is not :woke { fail error.unavailable("a sync didn't get its turn") }
+      f()
+    },
+    () => hold(lock, taken) catch failure { Log.line("a sync lost its turn: {failure}") },
+  )
+}
+
+// It keeps sending, so that only a frozen copy pauses for long enough to lose the lock.
+fn hold(lock: Lock, taken: tasks.Notify) {
+  var nothing = ()
+  db.long_snapshot(edit nothing, (tx, _) => {
+    database.allow_long_pauses(edit tx)
+    take_lock(edit tx, lock)
+    taken.wake_all()
+    while tasks.sleep(1s) is :woke { database.allow_long_pauses(edit tx) }
+  })
+}
+
+// ## Changes by hand
+
+// A method and a path, as in "PUT /groups/:group". It doesn't compile unless each `:name` is read.
+pub type Route<A> { planned: read http.Planned<http.Writes, Admin> }
+
+pub Route<A: record of Input> is FromLiteral<()> {
+  fn plan(pieces: [Str], _known: [type_parts.Nothing?]) -> http.Planned<http.Writes, Admin>
+      fails type_parts.Refused {
+    http.plan<http.Writes, Text, Admin>(pieces[0], [], http.taken_by<A>)
+  }
+
+  fn fill(plan: http.Planned<http.Writes, Admin>, .._holes: ()) -> Route<A> {
+    Route { planned: plan }
+  }
+}
+
+// Like `router.change`, but the change takes its turn with any sync.
+pub inline fn add_change<A: record of Input, R: Searchable + Outcome of db.Recorded>(
+  edit router: http.Router<Text>,
+  route: Route<A>,
+  handler: pure fn(Admin, edit Tx, ..A) -> R fails error.Error allowing marks.InTx,
+) {
+  from handler
+
+  kept_replies.delete_when_expired(edit router)
+  router.writes(route.planned, call => {
+    key = repeats.key_sent(call)
+    in_turn(() => {
+      verbs.change_once<http.Router<Text>, Admin, A, R>(call, key, :optional, (admin, tx) => {
+        inputs = call.inputs<A>()
+        enter(edit tx)
+        handler(admin, edit tx, ..inputs)
+      })
+    })
+  })
+}
+
+type ShutOut {}
+
+// Fails if a sync is running alone.
+fn enter(edit tx: Tx) {
+  is_open = row.required(tx.one<Bool>("select pg_try_advisory_xact_lock_shared({Lock.gate.id()})"))
+  if not is_open { fail ShutOut {} }
+}
+
+// How many changes can wait on each copy (README.md).
+const waiting_room = slots.Limit { name: "waiting changes", max_per_key: 100 }
+
+fn in_turn(change: fn() -> http.Response fails error.Error | ShutOut) -> http.Response {
+  unless_held_up(change)
+    else slots.try_run(waiting_room, "", () => wait_and_retry(change))
+    else fail error.unavailable("too many changes are waiting", code: "too_many_waiting")
+}
+
+// Returns none if the change was held up, and so saved nothing.
+fn unless_held_up(change: fn() -> http.Response fails error.Error | ShutOut) -> http.Response? {
+  some(change()) catch ShutOut(_) { none }
+}
+
+// The waiting changes go one at a time, so only the first has a connection.
+fn wait_and_retry(change: fn() -> http.Response fails error.Error | ShutOut) -> http.Response {
+  loop {
+    reply = access.one_at_a_time("wait for a sync", () => {
+      _ = db.snapshot(
+        tx => tx.one<Int>("select 1 from pg_advisory_xact_lock_shared({Lock.sync.id()})")
+      )
+      unless_held_up(change)
+    })
+
+    if reply is some(answer) { return answer }
+  }
+}
