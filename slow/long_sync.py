@@ -83,7 +83,20 @@ def grants():
     assert [seat["person"] for seat in admin.pages("/products/cad/seats")] == temps[:made]
 
 
-CASES = {case.__name__: case for case in [revocation, password, purchases, grants]}
+def waiting():
+    sync = start_sync(script, products=20)
+    time.sleep(20)
+    bought = [pool.submit(timed, admin, "POST", "/products/t0/purchases", {"seats": 1}) for _ in range(14)]
+    time.sleep(3)
+    login = timed(Client(admin.port), "POST", "/login", {"name": "root", "password": PASSWORD})
+    for status, seconds in [login, timed(admin, "GET", "/groups"), timed(admin, "GET", "/history")]:
+        assert status == 200 and seconds < 2
+    assert sync.result() == 200 and all(purchase.result()[0] == 204 for purchase in bought)
+    t0 = admin.ok("GET", "/products/t0")
+    assert (t0["purchased"], t0["assigned"]) == (140_024, 140_000)
+
+
+CASES = {case.__name__: case for case in [revocation, password, purchases, grants, waiting]}
 if len(sys.argv) != 2 or sys.argv[1] not in CASES:
     sys.exit(f"name one case: {', '.join(CASES)}")
 
