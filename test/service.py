@@ -21,9 +21,9 @@ class Client:
     def __init__(self, port, token=None, pid=None):
         self.port, self.token, self.pid = port, token, pid
 
-    def call(self, method, path, body=None):
+    def call(self, method, path, body=None, headers=None):
         """Returns the status and the decoded body."""
-        headers = {"content-type": "application/json"}
+        headers = {"content-type": "application/json"} | (headers or {})
         if self.token:
             headers["authorization"] = f"Bearer {self.token}"
         data = None if body is None else json.dumps(body, separators=(",", ":")).encode()
