@@ -22,6 +22,7 @@
 16. A rename happens whole, or not at all.
 17. A key can be revoked during any sync, and saves nothing once that's answered.
 18. No sync by a key frees ten or more seats of a product that are over half of those assigned.
+19. A change that waited for a sync keeps every rule, and is saved once or not at all.
 
 ## Other rules
 - One copy of the data serves one organization, and its staff don't sign in.
@@ -37,6 +38,8 @@
 - A plan doesn't expire. It can be applied whenever the directory would make the same changes, as after buying the seats that it was short of.
 - Whether a plan needs an administrator is judged when it's applied, after `stale_plan` and `not_enough_seats`. It's no part of the plan's id.
 - Each sync is judged alone, so a stolen key can remove everyone a tenth at a time, or free a product's seats half at a time. The history shows what it revoked.
+- A change by hand may wait for a sync if it touches what the sync changes, or if earlier changes have already set that sync back. It then gets the answer that it would get after the sync. One that's sent just as the sync is set back may go before it instead.
+- While an administrator's logout, new password or removal waits for their sync, their other changes wait too. Each copy runs eight of one administrator's changes at a time.
 - Syncs run one at a time, across all copies, and each is judged when its turn comes.
 - Making a sync key takes the administrator's password. The key works until it's revoked, even after a new password or the removal of its maker.
 - Nobody can sign up. If the administrator's password is lost, start the server with a new ADMIN_NAME and ADMIN_PASSWORD. That adds another administrator, who can then remove the first.

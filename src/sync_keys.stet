@@ -18,7 +18,10 @@ const device: Str = "directory-sync"
 
 pub fn add_routes(edit router: http.Router<Text>) {
   router.read("GET /keys", list_keys)
-  router.with(members.slow, group => group.write("POST /keys", add_key))
+  router.with(members.slow, group => {
+    group.with(access.outlasts_changes, inner => inner.write("POST /keys", add_key))
+  })
+
   router.with(access.outlasts_changes, group => group.write("DELETE /keys/:id", revoke_key))
 }
 
@@ -32,7 +35,9 @@ data NewKey is Json { label: Text, password: Password }
 fn add_key(caller: SignedIn<Text>, request: Request, new: NewKey) -> Response {
   if caller.role < access.admin_role { fail error.forbidden() }
   members.confirm_caller(request, caller, new.password, accounts)
-  idempotency_sql.write(request, caller, tx => {
+
+  // It waits behind the caller's logout or new password, which may be waiting for their sync.
+  access.one_at_a_time("key for {caller.id}", () => idempotency_sql.write(request, caller, tx => {
     token = auth.new_prefixed_token("key_")
     options = api_keys_sql.Options { sessions: accounts.sessions() }
     key = api_keys_sql.add(
@@ -44,7 +49,7 @@ fn add_key(caller: SignedIn<Text>, request: Request, new: NewKey) -> Response {
       api_keys_sql.device_key_rights(device),
     )
     http.json(201, json.encode(key)).with_token("key", token)
-  })
+  }))
 }
 
 // An unknown id gets 404, so that a mistyped one can't pass for a revoked key.

@@ -2,8 +2,8 @@
 // Each is still one serializable transaction, and that's what keeps the rules.
 //
 // A sync first runs beside the changes. If Postgres can't put it in order among them, it's set
-// back: it shuts them out, and runs again alone. A change that's shut out is rolled back, and
-// waits without a connection, so that logins and reads still find one.
+// back: it shuts them out, and runs again alone. A change that a sync holds up is rolled back, and
+// waits without a connection, so that logins, reads and other changes still find one.
 import error
 import sql
 import tasks
@@ -21,9 +21,11 @@ import ./access { Admin }
 import ./database
 
 // Postgres's advisory locks, which every copy sees. Each lasts until its transaction ends.
-// - `sync`: a sync holds it through all of its tries.
+// - `sync`: a sync holds it through all of its tries. A change that can share it keeps any sync
+//   from beginning, so it can't be held up by one.
 // - `gate`: every change has to share it, and a sync that was set back holds it.
-type Lock = sync | gate
+// - `changes`: a change shares it if it can, so that another can wait for it to end.
+type Lock = sync | gate | changes
 
 fn Lock.id(self) -> sql.Fragment<Lock> { "hashtextextended(current_schema() || ' ' || {@name}, 0)" }
 
@@ -106,22 +108,37 @@ pub inline fn add_change<A: record of Input, R: Searchable + Outcome of db.Recor
   kept_replies.delete_when_expired(edit router)
   router.writes(route.planned, call => {
     key = repeats.key_sent(call)
-    in_turn(() => {
+    in_turn(() => among_changes_by(call.by, () => {
       verbs.change_once<http.Router<Text>, Admin, A, R>(call, key, :optional, (admin, tx) => {
         inputs = call.inputs<A>()
         enter(edit tx)
         handler(admin, edit tx, ..inputs)
       })
-    })
+    }))
   })
+}
+
+// While an administrator's logout, new password or removal waits for their sync, their changes wait
+// behind it in Postgres, before they reach `enter`. So they may only have half of the connections.
+fn among_changes_by<R, E>(admin: Admin, f: fn() -> R fails E) -> R fails E | error.Error {
+  slots.run_when_free("changes by {admin.id}", () => 8, forever, f)
+    else fail error.unavailable("earlier changes are still running")
 }
 
 type ShutOut {}
 
-// Fails if a sync is running alone.
+data Entered is sql.Row { is_open: Bool }
+
+// Fails if a sync is running alone. Beside a sync, the change soon gives up on any lock.
 fn enter(edit tx: Tx) {
-  is_open = row.required(tx.one<Bool>("select pg_try_advisory_xact_lock_shared({Lock.gate.id()})"))
-  if not is_open { fail ShutOut {} }
+  entered = row.required(tx.one<Entered>("""
+    select
+      pg_try_advisory_xact_lock_shared({Lock.gate.id()}) as is_open,
+      pg_try_advisory_xact_lock_shared({Lock.changes.id()}),
+      case when not pg_try_advisory_xact_lock_shared({Lock.sync.id()})
+        then set_config('lock_timeout', '100ms', true) end
+    """))
+  if not entered.is_open { fail ShutOut {} }
 }
 
 // How many changes can wait on each copy (README.md).
@@ -135,11 +152,28 @@ fn in_turn(change: fn() -> http.Response fails error.Error | ShutOut) -> http.Re
 
 // Returns none if the change was held up, and so saved nothing.
 fn unless_held_up(change: fn() -> http.Response fails error.Error | ShutOut) -> http.Response? {
-  some(change()) catch ShutOut(_) { none }
+  some(change()) catch failure {
+    if failure is error.Error(other) and not is_lock_timeout(other) { fail other }
+    none
+  }
 }
 
-// The waiting changes go one at a time, so only the first has a connection.
+fn is_lock_timeout(failure: error.Error) -> Bool {
+  "{failure.code}" == "55P03" and failure.had_no_effect()
+}
+
+// The waiting changes go one at a time, so only the first in each line has a connection.
 fn wait_and_retry(change: fn() -> http.Response fails error.Error | ShutOut) -> http.Response {
+  // Postgres doesn't say whose lock it was, and it may only have been another change's.
+  for _ in 0..2 {
+    reply = access.one_at_a_time("wait for changes", () => {
+      db.snapshot(tx => take_lock(edit tx, :changes))
+      unless_held_up(change)
+    })
+
+    if reply is some(answer) { return answer }
+  }
+
   loop {
     reply = access.one_at_a_time("wait for a sync", () => {
       _ = db.snapshot(
