@@ -1,8 +1,5 @@
 # Notes
 
-## Open questions
-- Should the history's lookups follow a person through a rename? The ticket on renames doesn't mention the history, and rules 12 and 13 still hold, so a rename adds entries that free each seat under the old name and take it under the new one. The history goes by name, so those seats' `since` becomes the time of the rename, and usage over a span that includes it counts both names in `people`. Following the person would take an id that outlasts their name.
-
 ## Rules that must always hold
 1. A product never has more seats assigned than were purchased.
 2. A change that would pass that limit is refused whole, for every product that it touches.
@@ -45,6 +42,7 @@
 - Nobody can sign up. If the administrator's password is lost, start the server with a new ADMIN_NAME and ADMIN_PASSWORD. That adds another administrator, who can then remove the first.
 - Any administrator may remove any other, with their own password. A removed administrator's name can't be used again.
 - The history goes by name, so someone who is added under a leaver's name shares their entries, and the two count as one in usage.
+- The history's lookups go by name through a rename too. So a renamed person's seats are held `since` the rename, and usage over a span that includes it counts both names in `people`.
 - A rename leaves earlier entries under the old name. It adds `revoked` and `granted` for each grant, and for a person, `freed` and `taken` for each seat, with the reason `renamed`. Renaming someone who has no seat, or a group that has no grant, adds none.
 - A change's `at` is the database's time as it's saved, so a long sync comes after the changes by hand that were saved while it ran. If that clock goes back, each `at` is a microsecond after the last until it catches up.
 - Entries' ids are whole numbers that rise, and may have gaps.
