@@ -164,6 +164,14 @@ def a_change_that_another_holds_up_waits_only_for_that():
     assert purchased("paint") == 1 + 7 + 14
 
 
+def a_change_that_is_held_up_as_it_commits_is_saved_once():
+    with stalled_sync(script):
+        with locked("select pg_advisory_xact_lock(hashtextextended('public history', 0))"):
+            bought = send(admin, *buying("paint"))
+            assert not wait([bought], timeout=1).done
+    assert bought.result() == 204 and purchased("paint") == 2
+
+
 def with_no_sync_a_change_waits_for_a_lock_as_long_as_it_takes():
     with locked("select 1 from product where name = 'cad' for update"):
         bought = [send(admin, *buying("cad")) for _ in range(MOST_WAITING + 5)]
@@ -209,6 +217,7 @@ for case in [
     each_kind_of_change_gets_the_answer_from_after_the_sync,
     only_so_many_wait_and_each_is_saved_once,
     a_change_that_another_holds_up_waits_only_for_that,
+    a_change_that_is_held_up_as_it_commits_is_saved_once,
     with_no_sync_a_change_waits_for_a_lock_as_long_as_it_takes,
     changes_behind_a_logout_leave_logins_prompt_and_save_nothing,
     a_waiting_change_or_sync_saves_nothing_once_its_caller_is_gone,
