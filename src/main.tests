@@ -1649,7 +1649,9 @@ test "a sync is saved whole or not at all, whatever fails" {
   with_server(admin => {
     set_up_school(admin)
     plan = admin.post("/reconcile", cy_replaces_bo)
-    applied = simulate(() => apply(admin, plan, cy_replaces_bo))
+
+    // It waits for the answer, or the sync could still be saved between the reads below.
+    applied = simulate(() => apply(admin.with_timeout(30m), plan, cy_replaces_bo))
     expect becomes_true(1m, () => admin.get("/products").end is :status(200))
 
     people = listed(admin, "/people", "name")
