@@ -1,25 +1,21 @@
 # Notes
 
 ## Rules that must always hold
-1. A product never has more seats assigned than were purchased.
-2. A change that would pass that limit is refused whole, for every product that it touches.
-3. Nobody holds two seats of one product, however many groups and grants reach them.
-4. A person holds a seat exactly while a group or a direct grant covers them. So leaving a group frees their seat only if nothing else covers them.
-5. A dry reconcile changes nothing.
-6. Applying a sync makes exactly the changes that its dry reconcile listed, or none.
-7. Only the administrator changes seats, grants and groups by hand. A sync key can only reconcile and sync.
-8. No sync by a key revokes a group's grant.
-9. No sync by a key removes two or more people who are more than a tenth of those whose source was `sync` before it.
-10. A removed administrator's password and sessions give no access.
-11. At least one administrator always remains, even when two remove each other at once.
-12. Replaying the history gives exactly today's purchased totals, grants and seats. At no entry are more seats assigned than purchased.
-13. Once shown, an entry never changes or goes, and no new one appears before it, whoever or whatever is removed.
-14. A sync's entries are exactly the seats and revoked grants that its plan listed.
-15. After a rename, everyone has the groups, grants and seats that they had before, under the new name where it changed.
-16. A rename happens whole, or not at all.
-17. A key can be revoked during any sync, and saves nothing once that's answered.
-18. No sync by a key frees ten or more seats of a product that are over half of those assigned.
-19. A change that waited for a sync keeps every rule, and is saved once or not at all.
+1. A product never has more seats assigned than were purchased. A change that would pass that limit is refused whole, for every product that it touches.
+2. A person holds a seat of a product exactly while a group or a direct grant covers them, and just one however many do. So leaving a group frees their seat only if nothing else covers them.
+3. A dry reconcile changes nothing.
+4. Applying a sync makes exactly the changes that its dry reconcile listed, or none. Its entries in the history are exactly the seats and revoked grants that were listed.
+5. Only an administrator changes seats, grants and groups by hand. A sync key can only reconcile and sync.
+6. No sync by a key does any of these:
+   - revokes a group's grant
+   - removes two or more people who are more than a tenth of those whose source was `sync` before it
+   - frees ten or more seats of a product that are over half of those assigned
+7. A removed administrator's password and sessions give no access. A key can be revoked during any sync, and saves nothing once that's answered.
+8. At least one administrator always remains, even when two remove each other at once.
+9. Replaying the history gives exactly today's purchased totals, grants and seats. At no entry are more seats assigned than purchased.
+10. Once shown, an entry never changes or goes, and no new one appears before it, whoever or whatever is removed.
+11. A rename happens whole, or not at all. Afterward, everyone has the groups, grants and seats that they had before, under the new name where it changed.
+12. A change that waited for a sync keeps every rule, and is saved once or not at all.
 
 ## Other rules
 - One copy of the data serves one organization, and its staff don't sign in.
@@ -34,7 +30,7 @@
 - A sync replaces the members of each group that it lists, including any who were added by hand. Each member has to be among its `people`, or it gets 400. Repeats in a list are ignored.
 - A plan doesn't expire. It can be applied whenever the directory would make the same changes, as after buying the seats that it was short of.
 - Whether a plan needs an administrator is judged when it's applied, after `stale_plan` and `not_enough_seats`. It's no part of the plan's id.
-- Each sync is judged alone, so a stolen key can remove everyone a tenth at a time, or free a product's seats half at a time. The history shows what it revoked.
+- Each sync is judged alone, so a key's limits stop a bad export and not a thief. A stolen key can remove everyone in two syncs, or free a product's seats half at a time. The history shows what it revoked.
 - A change by hand may wait for a sync if it touches what the sync changes, or if earlier changes have already set that sync back. It then gets the answer that it would get after the sync. One that's sent just as the sync is set back may go before it instead.
 - While an administrator's logout, new password or removal waits for their sync, their other changes wait too. Each copy runs eight of one administrator's changes at a time.
 - Syncs run one at a time, across all copies, and each is judged when its turn comes.

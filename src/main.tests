@@ -34,7 +34,7 @@ fn with_server_on(steps: [db.Step], inserts: [Sql], scene: fn(TestClient)) {
   })
 }
 
-// Works out rules 1, 3 and 4 from the saved rows alone, and returns a row for each that's broken.
+// Works out rules 1 and 2 from the saved rows alone, and returns a row for each that's broken.
 fn broken_rules() -> List<List<Text?>> {
   test_db.rows("""
     with covered as (
@@ -51,7 +51,7 @@ fn broken_rules() -> List<List<Text?>> {
     """)
 }
 
-// Replays the saved history, and returns a row for each way in which it breaks rule 12.
+// Replays the saved history, and returns a row for each way in which it breaks rule 9.
 fn faults_in_history() -> List<List<Text?>> {
   test_db.rows("""
     with step as (
