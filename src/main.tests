@@ -1,6 +1,6 @@
 // These tests run the real server beside an empty database, on a simulated network and clock.
 import error
-import json { Json }
+import json
 import keys { FakeKeys }
 import sql
 import tasks
@@ -11,10 +11,15 @@ import server/scenarios { Reply, TestClient, anonymous, as_user, becomes_true, s
 import server/test_db
 import server/two_worlds
 import ./model { Action, Group, Listing, Model, Outcome, Person, Product }
+import ./scenes/helpers {
+  SentDirectory, add, add_admin, add_group, add_key, add_people, add_product, apply, buy,
+  change_password, cy_replaces_bo, empty_export, export_of, grant, grant_cad_three_ways, held_back,
+  holders, holders_at, join, just_before, listed, log_in, old_school, password, password_of,
+  remove_admin, rename, retire, run_sync, script_with, set_up_school, staff, summaries, summary_of,
+  swap_bo_for_cy, sync_dee_in, time_of, usage, with_upgraded_server,
+}
 
 with scenarios
-
-const password: Str = "a password for tests"
 
 // The test database accepts any client, so its password is empty.
 with Keys, KeyChecks = FakeKeys.with_keys([("DATABASE_URL", "".bytes)])
@@ -22,10 +27,10 @@ with Keys, KeyChecks = FakeKeys.with_keys([("DATABASE_URL", "".bytes)])
 // Gives the scene a client who is signed in as the administrator. Every scene has to leave the
 // saved seats and the history in order, including the access test's, which calls any route that's
 // added later.
-fn with_server(scene: fn(TestClient)) { with_server_on(database.Migrations.steps, [], scene) }
+pub fn with_server(scene: fn(TestClient)) { with_server_on(database.Migrations.steps, [], scene) }
 
 // The database has run these migrations, and has these rows, before the server starts.
-fn with_server_on(steps: [db.Step], inserts: [Sql], scene: fn(TestClient)) {
+pub fn with_server_on(steps: [db.Step], inserts: [Sql], scene: fn(TestClient)) {
   settings = ["ADMIN_NAME=root", "ADMIN_PASSWORD={password}"]
   test_db.run(main, steps, settings: settings.map(line => line[..]), inserts: inserts, () => {
     scene(as_user("admin").with_login(log_in(password)))
@@ -88,12 +93,20 @@ fn faults_in_history() -> List<List<Text?>> {
     """)
 }
 
-fn log_in(typed: Str, name: Str = "root") -> Reply {
-  anonymous().post("/login", json.object().put("name", name).put("password", typed).finish())
-}
-
-fn add(client: TestClient, path: Str, name: Str) -> Reply {
-  client.post(path, json.object().put("name", name).finish())
+// Every row that a change can write, including the counts in the licenses' locks.
+pub fn stored_rows() -> List<List<Text?>> {
+  test_db.rows("""
+    select 'product', t::text from product t union all select 'purchase', t::text from purchase t
+    union all select 'person', t::text from person t
+    union all select 'group', t::text from staff_group t
+    union all select 'membership', t::text from membership t
+    union all select 'person_grant', t::text from person_grant t
+    union all select 'group_grant', t::text from group_grant t
+    union all select 'seat', t::text from seat t union all select 'lock', t::text from st_group t
+    union all select 'batch', t::text from history_batch t
+    union all select 'entry', t::text from history_entry t
+    order by 1, 2
+    """)
 }
 
 // ## Products
@@ -105,19 +118,6 @@ test "the administrator adds a product under a name that's free" {
     expect add(admin, "/products", "cad").text_at("code") == "name_taken"
     expect add(admin, "/products", "CAD").status() == 400
   })
-}
-
-fn buy(admin: TestClient, product: Str, seats: Int) -> Reply {
-  admin.post("/products/{product}/purchases", json.object().put("seats", seats).finish())
-}
-
-fn retire(admin: TestClient, product: Str, seats: Int) -> Reply {
-  admin.post("/products/{product}/retirements", json.object().put("seats", seats).finish())
-}
-
-fn add_product(admin: TestClient, name: Str, seats: Int) {
-  expect add(admin, "/products", name).status() == 201
-  expect buy(admin, name, seats).status() == 204
 }
 
 test "seats are bought and retired, but not more than there are" {
@@ -149,20 +149,6 @@ test "a retry doesn't buy twice, even if a reply is lost" {
 }
 
 // ## Direct grants
-
-fn add_people(admin: TestClient, people: [Str]) {
-  for person in people { expect add(admin, "/people", person).status() == 201 }
-}
-
-// Returns one field of each of a list's items.
-fn listed(client: TestClient, path: Str, field: Str) -> List<Text> {
-  page = client.get(path)
-  List.filled_by(page.int_at("items.size"), at => page.text_at("items.{at}.{field}"))
-}
-
-fn holders(admin: TestClient, product: Str) -> List<Text> {
-  listed(admin, "/products/{product}/seats", "person")
-}
 
 test "a direct grant takes one seat, while there's one to take" {
   with_server(admin => {
@@ -208,19 +194,6 @@ test "removing a person frees all of their seats, and a namesake doesn't inherit
 }
 
 // ## Groups
-
-fn join(admin: TestClient, group: Str, person: Str) -> Reply {
-  admin.put("/groups/{group}/members/{person}", "")
-}
-
-fn grant(admin: TestClient, product: Str, group: Str) -> Reply {
-  admin.put("/products/{product}/groups/{group}", "")
-}
-
-fn add_group(admin: TestClient, name: Str, members: [Str]) {
-  expect add(admin, "/groups", name).status() == 201
-  for person in members { expect join(admin, name, person).status() == 204 }
-}
 
 test "a person in three groups holds one seat, until the last path to them is gone" {
   with_server(admin => {
@@ -330,22 +303,6 @@ test "the database won't remove a group or a person that a seat rests on" {
 
 // ## Dry reconciles
 
-// Every row that a change can write, including the counts in the licenses' locks.
-fn stored_rows() -> List<List<Text?>> {
-  test_db.rows("""
-    select 'product', t::text from product t union all select 'purchase', t::text from purchase t
-    union all select 'person', t::text from person t
-    union all select 'group', t::text from staff_group t
-    union all select 'membership', t::text from membership t
-    union all select 'person_grant', t::text from person_grant t
-    union all select 'group_grant', t::text from group_grant t
-    union all select 'seat', t::text from seat t union all select 'lock', t::text from st_group t
-    union all select 'batch', t::text from history_batch t
-    union all select 'entry', t::text from history_entry t
-    order by 1, 2
-    """)
-}
-
 test "a dry reconcile lists seats, reasons and shortages, and changes nothing" {
   with_server(admin => {
     add_people(admin, ["ann", "bo"])
@@ -376,27 +333,6 @@ test "a dry reconcile lists seats, reasons and shortages, and changes nothing" {
 }
 
 // ## Applying a sync
-
-fn apply(client: TestClient, plan: Reply, directory: Str) -> Reply {
-  client.post("/sync?plan={plan.text_at("id")}", directory)
-}
-
-// Reconciles and applies, and returns the plan.
-fn run_sync(client: TestClient, directory: Str) -> Reply {
-  plan = client.post("/reconcile", directory)
-  applied = apply(client, plan, directory)
-  expect applied.status() == 200 and applied.body == plan.body
-  plan
-}
-
-// Ann and bo hold the only two seats of cad, through art.
-fn set_up_school(admin: TestClient) {
-  _ = run_sync(admin, `{"people":["ann","bo"],"groups":{"art":["ann","bo"]}}`)
-  add_product(admin, "cad", 2)
-  expect grant(admin, "cad", "art").status() == 204
-}
-
-const cy_replaces_bo: Str = `{"people":["ann","cy"],"groups":{"art":["ann","cy"]}}`
 
 test "a sync gives a leaver's seat to a newcomer, and then has nothing left to do" {
   with_server(admin => {
@@ -541,13 +477,6 @@ test "a sync is refused if it moves its plan's seats but changes anything else" 
 
 // ## Signing in
 
-fn change_password(admin: TestClient, new: Str) -> Reply {
-  admin.post(
-    "/password",
-    json.object().put("old_password", password).put("new_password", new).finish(),
-  )
-}
-
 test "a session needs the password, and ends at a logout or a new password" {
   with_server(admin => {
     expect log_in("a wrong guess").status() == 401
@@ -560,14 +489,6 @@ test "a session needs the password, and ends at a logout or a new password" {
     expect admin.get("/products").status() == 401 and renewed.get("/products").status() == 200
     expect log_in(password).status() == 401 and log_in("a newer secret").status() == 200
   })
-}
-
-fn add_key(client: TestClient, typed: Str = password) -> Reply {
-  client.post("/keys", json.object().put("label", "nightly").put("password", typed).finish())
-}
-
-fn script_with(key: Reply) -> TestClient {
-  as_user("script").with_header("authorization", "Bearer {key.text_at("key")}")
 }
 
 test "a key syncs, even after a new password, until it's revoked" {
@@ -634,14 +555,6 @@ test "a stranger can't tell that there are any people, groups, products or keys"
 
 // ## Administrators
 
-fn password_of(name: Str) -> Text { "the password of {name}" }
-
-// Restarts the server with this ADMIN_NAME, and returns a client who is signed in under it.
-fn add_admin(name: Str) -> TestClient {
-  start(["ADMIN_NAME={name}", "ADMIN_PASSWORD={password_of(name)}"])
-  as_user(name).with_login(log_in(password_of(name), name))
-}
-
 test "administrators are listed in the order that they were added, and only to each other" {
   with_server(root => {
     for name in ["second", "Zoe", "ann@example.org", "bo"] { _ = add_admin(name) }
@@ -650,10 +563,6 @@ test "administrators are listed in the order that they were added, and only to e
     expect script_with(add_key(root)).get("/admins").status() == 401
     expect anonymous().get("/admins").status() == 401
   })
-}
-
-fn remove_admin(client: TestClient, name: Str, typed: Str) -> Reply {
-  client.post("/admins/removals", json.object().put("name", name).put("password", typed).finish())
 }
 
 test "an administrator removes another, with their own password" {
@@ -758,16 +667,6 @@ test "guesses at a removal's password are slowed as those at a new key's are" {
 
 // ## Plans that need an administrator
 
-fn staff(first: Int, last: Int) -> List<Text> {
-  List.filled_by(last - first + 1, at => "p{first + at}")
-}
-
-fn export_of(people: List<Text>, group: Text = "art", members: List<Text> = staff(1, 5)) -> Text {
-  json.encode(SentDirectory { people, groups: Map.of_pairs([(group, members)]) })
-}
-
-const empty_export: Str = `{"people":[],"groups":{}}`
-
 // Gives the scene the administrator and a key. All 7 seats of cad are held, by art, p19 and p20.
 fn with_synced_staff(scene: fn(TestClient, TestClient)) {
   with_server(admin => {
@@ -781,15 +680,6 @@ fn with_synced_staff(scene: fn(TestClient, TestClient)) {
     expect holders(admin, "cad").size == 7
     scene(admin, script)
   })
-}
-
-// Expects the key to be refused with nothing changed, and returns the message.
-fn held_back(script: TestClient, plan: Reply, directory: Str) -> Text {
-  before = stored_rows()
-  refused = apply(script, plan, directory)
-  expect refused.status() == 403 and refused.text_at("code") == "needs_administrator"
-  expect stored_rows() == before
-  refused.text_at("error")
 }
 
 test "an empty export waits for an administrator, who applies the key's plan" {
@@ -937,45 +827,6 @@ test "a key may free nine seats of a small product, but not ten, even if it take
 
 // ## The history
 
-// Returns an entry without its id, time and author, as in "cad taken ann joined_group art".
-fn summary_of(entry: json.Node) -> Text {
-  var words = [entry.at("product").text(), entry.at("event").text()].map(word => Text(word))
-  if entry.at("seats").opt_int() is some(seats) { words.push("{seats}") }
-  if entry.at("person").opt_text() is some(person) { words.push(person) }
-  if entry.at("group").opt_text() is some(group) { words.push("group {group}") }
-  if entry.at("event").text() is "freed" | "taken" {
-    for why in entry.at("why").items() {
-      words.push(why.at("reason").text())
-      for field in ["group", "from", "to"] {
-        if why.at(field).opt_text() is some(name) { words.push(name) }
-      }
-    }
-  }
-
-  words.join(" ")
-}
-
-fn summaries(admin: TestClient, query: Str = "") -> List<Text> {
-  page = json.parse(admin.get("/history?{query}").body)
-  page.at("items").items().map(entry => summary_of(entry))
-}
-
-// Gives the scene a server that has just started on rows which the version before the history left.
-fn with_upgraded_server(rows: Sql, scene: fn(TestClient)) {
-  with_server_on(database.Migrations.steps[..11], [rows], scene)
-}
-
-const old_school: Sql = """
-  insert into product values ('cad'), ('mail');
-  insert into purchase (product, seats) values ('cad', 5), ('cad', -1);
-  insert into person values ('bo'), ('ann');
-  insert into staff_group values ('art');
-  insert into membership values ('art', 'bo'), ('art', 'ann');
-  insert into person_grant values ('cad', 'ann');
-  insert into group_grant values ('cad', 'art');
-  insert into seat values ('cad', 'bo'), ('cad', 'ann')
-  """
-
 test "what an older version left is entered once, as one change" {
   with_upgraded_server(old_school, admin => {
     opening = admin.get("/history")
@@ -1056,45 +907,6 @@ test "the history is paged and narrowed, from any entry" {
       expect admin.get("/history?{query}").status() == 400
     }
   })
-}
-
-// Returns the time of the entry with this number, counting from 1.
-fn time_of(admin: TestClient, number: Int) -> Text {
-  admin.get("/history").text_at("items.{number - 1}.at")
-}
-
-// This, `swap_bo_for_cy` and `sync_dee_in` follow one another.
-fn grant_cad_three_ways(root: TestClient) {
-  add_people(root, ["ann", "bo", "cy"])
-  add_product(root, "cad", 3)
-  add_group(root, "art", ["ann", "bo"])
-  add_group(root, "it", ["ann"])
-  for grantee in ["groups/art", "groups/it", "people/ann"] {
-    expect root.put("/products/cad/{grantee}", "").status() == 204
-  }
-}
-
-fn swap_bo_for_cy(root: TestClient) {
-  for _ in 0..2 {
-    expect retire(root.with_header("idempotency-key", "spare seat"), "cad", 1).status() == 204
-  }
-
-  expect join(root, "art", "cy").status() == 409 and retire(root, "cad", 1).status() == 409
-  expect grant(root, "cad", "art").status() == 204
-  expect root.delete("/groups/art/members/ann").status() == 204
-  expect root.post("/reconcile", dee_replaces_cy).status() == 200
-
-  expect root.delete("/groups/art/members/bo").status() == 204
-  expect join(root, "art", "cy").status() == 204
-}
-
-const dee_replaces_cy: Str = `{"people":["cy","dee"],"groups":{"art":["dee"]}}`
-
-// Returns the key and the plan.
-fn sync_dee_in(root: TestClient) -> (Reply, Reply) {
-  key = add_key(root)
-  plan = run_sync(script_with(key), dee_replaces_cy)
-  (key, plan)
 }
 
 test "the history has each purchase, grant and seat, with who changed it and why" {
@@ -1255,16 +1067,6 @@ test "a person's page has their groups and seats, each since it was last taken" 
   })
 }
 
-fn holders_at(admin: TestClient, at: Str, product: Str = "cad") -> Reply {
-  admin.get("/products/{product}/holders?at={at.percent_encode()}")
-}
-
-fn usage(admin: TestClient, from: Str, to: Str, product: Str = "cad") -> Reply {
-  admin.get("/products/{product}/usage?from={from.percent_encode()}&to={to.percent_encode()}")
-}
-
-fn just_before(at: Str) -> Text { time.format((time.parse(at) else panic("not a time")) - 1us) }
-
 const far_future: Str = "2099-01-01T00:00:00Z"
 
 test "the holders at a moment include a change made exactly then" {
@@ -1350,8 +1152,6 @@ test "a lookup needs an administrator, a product, and times that the history cov
 }
 
 // ## Renames
-
-fn rename(client: TestClient, path: Str, name: Str) -> Reply { add(client, "{path}/renames", name) }
 
 fn members(admin: TestClient, group: Str) -> List<Text> {
   listed(admin, "/groups/{group}/members", "name")
@@ -1917,8 +1717,6 @@ test "a sync goes through, however often a change that leaves its plan as it was
 }
 
 // ## Against the model
-
-data SentDirectory is Json { people: List<Text>, groups: Map<Text, List<Text>> }
 
 fn body_of(listing: Listing) -> Text {
   members_of_groups = listing.groups.map(group => {

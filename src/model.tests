@@ -359,7 +359,7 @@ pub data PastChange {
   holders: List<List<Person>>,
 }
 
-// Each entry is written as `summary_of` in main.tests does.
+// Each entry is written as `summary_of` in scenes/helpers.tests does.
 fn Model.entries_for(self, action: Action, next: Model, product: Product) -> List<Text> {
   var entries = List<Text>()
   bought = next.purchased[Int(product)] - @purchased[Int(product)]

@@ -1,0 +1,235 @@
+// The helpers that several topics share. One that a single topic needs is in that topic's file.
+import json { Json }
+import sql
+import time
+import server/db { Schema }
+import server/scenarios { Reply, TestClient, anonymous, as_user, start }
+import ../database
+import ../main { stored_rows, with_server_on }
+
+// ## Signing in
+
+pub const password: Str = "a password for tests"
+
+pub fn log_in(typed: Str, name: Str = "root") -> Reply {
+  anonymous().post("/login", json.object().put("name", name).put("password", typed).finish())
+}
+
+pub fn change_password(admin: TestClient, new: Str) -> Reply {
+  admin.post(
+    "/password",
+    json.object().put("old_password", password).put("new_password", new).finish(),
+  )
+}
+
+pub fn add_key(client: TestClient, typed: Str = password) -> Reply {
+  client.post("/keys", json.object().put("label", "nightly").put("password", typed).finish())
+}
+
+pub fn script_with(key: Reply) -> TestClient {
+  as_user("script").with_header("authorization", "Bearer {key.text_at("key")}")
+}
+
+pub fn password_of(name: Str) -> Text { "the password of {name}" }
+
+// Restarts the server with this ADMIN_NAME, and returns a client who is signed in under it.
+pub fn add_admin(name: Str) -> TestClient {
+  start(["ADMIN_NAME={name}", "ADMIN_PASSWORD={password_of(name)}"])
+  as_user(name).with_login(log_in(password_of(name), name))
+}
+
+pub fn remove_admin(client: TestClient, name: Str, typed: Str) -> Reply {
+  client.post("/admins/removals", json.object().put("name", name).put("password", typed).finish())
+}
+
+// ## Changes by hand
+
+pub fn add(client: TestClient, path: Str, name: Str) -> Reply {
+  client.post(path, json.object().put("name", name).finish())
+}
+
+pub fn rename(client: TestClient, path: Str, name: Str) -> Reply {
+  add(client, "{path}/renames", name)
+}
+
+pub fn add_people(admin: TestClient, people: [Str]) {
+  for person in people { expect add(admin, "/people", person).status() == 201 }
+}
+
+pub fn add_group(admin: TestClient, name: Str, members: [Str]) {
+  expect add(admin, "/groups", name).status() == 201
+  for person in members { expect join(admin, name, person).status() == 204 }
+}
+
+pub fn join(admin: TestClient, group: Str, person: Str) -> Reply {
+  admin.put("/groups/{group}/members/{person}", "")
+}
+
+pub fn add_product(admin: TestClient, name: Str, seats: Int) {
+  expect add(admin, "/products", name).status() == 201
+  expect buy(admin, name, seats).status() == 204
+}
+
+pub fn buy(admin: TestClient, product: Str, seats: Int) -> Reply {
+  admin.post("/products/{product}/purchases", json.object().put("seats", seats).finish())
+}
+
+pub fn retire(admin: TestClient, product: Str, seats: Int) -> Reply {
+  admin.post("/products/{product}/retirements", json.object().put("seats", seats).finish())
+}
+
+pub fn grant(admin: TestClient, product: Str, group: Str) -> Reply {
+  admin.put("/products/{product}/groups/{group}", "")
+}
+
+// ## Lists
+
+// Returns one field of each of a list's items.
+pub fn listed(client: TestClient, path: Str, field: Str) -> List<Text> {
+  page = client.get(path)
+  List.filled_by(page.int_at("items.size"), at => page.text_at("items.{at}.{field}"))
+}
+
+pub fn holders(admin: TestClient, product: Str) -> List<Text> {
+  listed(admin, "/products/{product}/seats", "person")
+}
+
+// ## Syncs
+
+pub data SentDirectory is Json { people: List<Text>, groups: Map<Text, List<Text>> }
+
+pub fn staff(first: Int, last: Int) -> List<Text> {
+  List.filled_by(last - first + 1, at => "p{first + at}")
+}
+
+pub fn export_of(
+  people: List<Text>,
+  group: Text = "art",
+  members: List<Text> = staff(1, 5),
+) -> Text {
+  json.encode(SentDirectory { people, groups: Map.of_pairs([(group, members)]) })
+}
+
+pub const empty_export: Str = `{"people":[],"groups":{}}`
+
+pub fn apply(client: TestClient, plan: Reply, directory: Str) -> Reply {
+  client.post("/sync?plan={plan.text_at("id")}", directory)
+}
+
+// Reconciles and applies, and returns the plan.
+pub fn run_sync(client: TestClient, directory: Str) -> Reply {
+  plan = client.post("/reconcile", directory)
+  applied = apply(client, plan, directory)
+  expect applied.status() == 200 and applied.body == plan.body
+  plan
+}
+
+// Expects the key to be refused with nothing changed, and returns the message.
+pub fn held_back(script: TestClient, plan: Reply, directory: Str) -> Text {
+  before = stored_rows()
+  refused = apply(script, plan, directory)
+  expect refused.status() == 403 and refused.text_at("code") == "needs_administrator"
+  expect stored_rows() == before
+  refused.text_at("error")
+}
+
+// ## The history
+
+// Returns an entry without its id, time and author, as in "cad taken ann joined_group art".
+pub fn summary_of(entry: json.Node) -> Text {
+  var words = [entry.at("product").text(), entry.at("event").text()].map(word => Text(word))
+  if entry.at("seats").opt_int() is some(seats) { words.push("{seats}") }
+  if entry.at("person").opt_text() is some(person) { words.push(person) }
+  if entry.at("group").opt_text() is some(group) { words.push("group {group}") }
+  if entry.at("event").text() is "freed" | "taken" {
+    for why in entry.at("why").items() {
+      words.push(why.at("reason").text())
+      for field in ["group", "from", "to"] {
+        if why.at(field).opt_text() is some(name) { words.push(name) }
+      }
+    }
+  }
+
+  words.join(" ")
+}
+
+pub fn summaries(admin: TestClient, query: Str = "") -> List<Text> {
+  page = json.parse(admin.get("/history?{query}").body)
+  page.at("items").items().map(entry => summary_of(entry))
+}
+
+// Returns the time of the entry with this number, counting from 1.
+pub fn time_of(admin: TestClient, number: Int) -> Text {
+  admin.get("/history").text_at("items.{number - 1}.at")
+}
+
+pub fn just_before(at: Str) -> Text { time.format((time.parse(at) else panic("not a time")) - 1us) }
+
+pub fn holders_at(admin: TestClient, at: Str, product: Str = "cad") -> Reply {
+  admin.get("/products/{product}/holders?at={at.percent_encode()}")
+}
+
+pub fn usage(admin: TestClient, from: Str, to: Str, product: Str = "cad") -> Reply {
+  admin.get("/products/{product}/usage?from={from.percent_encode()}&to={to.percent_encode()}")
+}
+
+// ## Starting points
+
+// Ann and bo hold the only two seats of cad, through art.
+pub fn set_up_school(admin: TestClient) {
+  _ = run_sync(admin, `{"people":["ann","bo"],"groups":{"art":["ann","bo"]}}`)
+  add_product(admin, "cad", 2)
+  expect grant(admin, "cad", "art").status() == 204
+}
+
+pub const cy_replaces_bo: Str = `{"people":["ann","cy"],"groups":{"art":["ann","cy"]}}`
+
+// Gives the scene a server that has just started on rows which the version before the history left.
+pub fn with_upgraded_server(rows: Sql, scene: fn(TestClient)) {
+  with_server_on(database.Migrations.steps[..11], [rows], scene)
+}
+
+pub const old_school: Sql = """
+  insert into product values ('cad'), ('mail');
+  insert into purchase (product, seats) values ('cad', 5), ('cad', -1);
+  insert into person values ('bo'), ('ann');
+  insert into staff_group values ('art');
+  insert into membership values ('art', 'bo'), ('art', 'ann');
+  insert into person_grant values ('cad', 'ann');
+  insert into group_grant values ('cad', 'art');
+  insert into seat values ('cad', 'bo'), ('cad', 'ann')
+  """
+
+// This, `swap_bo_for_cy` and `sync_dee_in` follow one another.
+pub fn grant_cad_three_ways(root: TestClient) {
+  add_people(root, ["ann", "bo", "cy"])
+  add_product(root, "cad", 3)
+  add_group(root, "art", ["ann", "bo"])
+  add_group(root, "it", ["ann"])
+  for grantee in ["groups/art", "groups/it", "people/ann"] {
+    expect root.put("/products/cad/{grantee}", "").status() == 204
+  }
+}
+
+pub fn swap_bo_for_cy(root: TestClient) {
+  for _ in 0..2 {
+    expect retire(root.with_header("idempotency-key", "spare seat"), "cad", 1).status() == 204
+  }
+
+  expect join(root, "art", "cy").status() == 409 and retire(root, "cad", 1).status() == 409
+  expect grant(root, "cad", "art").status() == 204
+  expect root.delete("/groups/art/members/ann").status() == 204
+  expect root.post("/reconcile", dee_replaces_cy).status() == 200
+
+  expect root.delete("/groups/art/members/bo").status() == 204
+  expect join(root, "art", "cy").status() == 204
+}
+
+pub const dee_replaces_cy: Str = `{"people":["cy","dee"],"groups":{"art":["dee"]}}`
+
+// Returns the key and the plan.
+pub fn sync_dee_in(root: TestClient) -> (Reply, Reply) {
+  key = add_key(root)
+  plan = run_sync(script_with(key), dee_replaces_cy)
+  (key, plan)
+}
