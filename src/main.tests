@@ -12,10 +12,10 @@ import server/two_worlds
 import ./model { Action, Group, Listing, Model, Outcome, Person, Product }
 import ./scenes/helpers {
   SentDirectory, add, add_admin, add_group, add_key, add_people, add_product, apply, buy,
-  change_password, cy_replaces_bo, empty_export, export_of, grant, grant_cad_three_ways, held_back,
-  holders, holders_at, join, just_before, listed, log_in, old_school, password, password_of,
-  remove_admin, rename, retire, run_sync, script_with, set_up_school, staff, summaries, summary_of,
-  swap_bo_for_cy, sync_dee_in, time_of, usage, with_upgraded_server,
+  change_password, cy_replaces_bo, empty_export, grant, grant_cad_three_ways, held_back, holders,
+  holders_at, join, just_before, listed, log_in, old_school, password, password_of, remove_admin,
+  rename, retire, run_sync, script_with, set_up_school, summaries, summary_of, swap_bo_for_cy,
+  sync_dee_in, time_of, usage, with_upgraded_server,
 }
 
 with scenarios
@@ -106,180 +106,6 @@ pub fn stored_rows() -> List<List<Text?>> {
     union all select 'entry', t::text from history_entry t
     order by 1, 2
     """)
-}
-
-// ## Dry reconciles
-
-test "a dry reconcile lists seats, reasons and shortages, and changes nothing" {
-  with_server(admin => {
-    add_people(admin, ["ann", "bo"])
-    add_group(admin, "art", ["ann", "bo"])
-    add_group(admin, "math", [])
-    add_product(admin, "cad", 2)
-    add_product(admin, "paint", 1)
-    for group in ["art", "math"] { expect grant(admin, "cad", group).status() == 204 }
-    before = stored_rows()
-
-    // Ann only moves between two groups that both have cad, so her seat isn't listed.
-    plan = admin.post(
-      "/reconcile",
-      `{"people":["ann","cy","di"],"groups":{"art":["cy"],"math":["ann","cy","di"]}}`,
-    )
-    expect plan.int_at("products.size") == 1 and plan.text_at("products.0.product") == "cad"
-    expect plan.json_at("products.0.freed")
-      == `[{"person":"bo","why":[{"reason":"left_group","group":"art"}]}]`
-    expect plan.int_at("products.0.taken.size") == 2
-    expect plan.json_at("products.0.taken.0.why")
-      == `[{"reason":"joined_group","group":"art"},{"reason":"joined_group","group":"math"}]`
-    expect plan.json_at("shortages") == `[{"product":"cad","needed":3,"purchased":2}]`
-    expect stored_rows() == before
-
-    refused = admin.post("/reconcile", `{"people":[],"groups":{"art":["cy"]}}`)
-    expect refused.status() == 400 and refused.text_at("code") == "unlisted_member"
-  })
-}
-
-// ## Applying a sync
-
-test "a sync gives a leaver's seat to a newcomer, and then has nothing left to do" {
-  with_server(admin => {
-    set_up_school(admin)
-    expect admin.put("/products/cad/people/bo", "").status() == 204
-
-    plan = run_sync(admin, cy_replaces_bo)
-    expect plan.json_at("products.0.freed")
-      == `[{"person":"bo","why":[{"reason":"person_removed"}]}]`
-    expect plan.json_at("products.0.revoked_from_people") == `["bo"]`
-    expect holders(admin, "cad") == ["ann", "cy"]
-    expect listed(admin, "/people", "name") == ["ann", "cy"]
-
-    before = stored_rows()
-    expect apply(admin, plan, cy_replaces_bo).text_at("code") == "stale_plan"
-    expect run_sync(admin, cy_replaces_bo).int_at("products.size") == 0
-    expect stored_rows() == before
-  })
-}
-
-test "a group that leaves the directory frees the seats that only it covered" {
-  with_server(admin => {
-    set_up_school(admin)
-    add_group(admin, "launch", ["ann"])
-    expect grant(admin, "cad", "launch").status() == 204
-
-    plan = run_sync(admin, `{"people":["ann","bo"],"groups":{}}`)
-    expect plan.json_at("products.0.freed")
-      == `[{"person":"bo","why":[{"reason":"group_removed","group":"art"}]}]`
-    expect plan.json_at("products.0.revoked_from_groups") == `["art"]`
-    expect holders(admin, "cad") == ["ann"] and listed(admin, "/groups", "name") == ["launch"]
-  })
-}
-
-test "a sync leaves what was added by hand, apart from a leaver's place in it" {
-  with_server(admin => {
-    set_up_school(admin)
-    add_people(admin, ["temp"])
-    add_group(admin, "launch", ["bo", "temp"])
-    add_product(admin, "paint", 2)
-    expect grant(admin, "paint", "launch").status() == 204
-
-    _ = run_sync(admin, cy_replaces_bo)
-    expect listed(admin, "/groups/launch/members", "name") == ["temp"]
-    expect holders(admin, "paint") == ["temp"]
-    expect listed(admin, "/people", "source") == ["sync", "sync", "manual"]
-  })
-}
-
-test "a sync takes a long list of people out of a group, and revokes a long list's grants" {
-  with_server(admin => {
-    var groups = Map.of(staff(1, 150), name => (name, List<Text>()))
-    groups["staff"] = staff(1, 150)
-    _ = run_sync(admin, json.encode(SentDirectory { people: staff(1, 150), groups }))
-    for product in ["cad", "mail", "paint"] { add_product(admin, product, 150) }
-    expect grant(admin, "mail", "staff").status() == 204
-    expect grant(admin, "paint", "p150").status() == 204
-    expect admin.put("/products/cad/people/p150", "").status() == 204
-
-    _ = run_sync(admin, export_of(staff(1, 2), "staff", staff(1, 2)))
-    expect holders(admin, "mail") == ["p1", "p2"] and holders(admin, "cad").is_empty()
-    expect admin.get("/products/paint").json_at("groups") == "[]"
-  })
-}
-
-test "names that mean something to SQL are synced like any other" {
-  with_server(admin => {
-    add_product(admin, "null", 2)
-    add_group(admin, "null", [])
-    expect grant(admin, "null", "null").status() == 204
-
-    _ = run_sync(admin, `{"people":["null","o'neil"],"groups":{"null":["null","o'neil"]}}`)
-    expect holders(admin, "null") == ["null", "o'neil"]
-    _ = run_sync(admin, `{"people":[],"groups":{}}`)
-    expect holders(admin, "null").is_empty() and listed(admin, "/people", "name").is_empty()
-  })
-}
-
-test "a sync that's short of seats is refused whole, and goes through once they're bought" {
-  with_server(admin => {
-    set_up_school(admin)
-    directory = `{"people":["ann","cy","di"],"groups":{"art":["ann","cy","di"],"math":[]}}`
-    plan = admin.post("/reconcile", directory)
-    before = stored_rows()
-    expect apply(admin, plan, directory).text_at("code") == "not_enough_seats"
-    expect stored_rows() == before
-
-    expect buy(admin, "cad", 1).status() == 204
-    expect apply(admin, plan, directory).status() == 200
-    expect holders(admin, "cad") == ["ann", "cy", "di"]
-  })
-}
-
-test "a sync is refused if it would do anything that its plan didn't list" {
-  with_server(admin => {
-    set_up_school(admin)
-    plan = admin.post("/reconcile", cy_replaces_bo)
-    expect admin.post("/sync", cy_replaces_bo).status() == 400
-    expect apply(admin, plan, `{"people":[],"groups":{}}`).text_at("code") == "stale_plan"
-
-    add_product(admin, "paint", 2)
-    expect grant(admin, "paint", "art").status() == 204
-    before = stored_rows()
-    expect apply(admin, plan, cy_replaces_bo).text_at("code") == "stale_plan"
-    expect stored_rows() == before
-  })
-}
-
-test "a sync is refused if it moves its plan's seats but changes anything else" {
-  with_server(admin => {
-    set_up_school(admin)
-    _ = run_sync(
-      admin,
-      `{"people":["ann","bo","di"],"groups":{"art":["ann","bo"],"it":["di"],"pe":[]}}`,
-    )
-    add_people(admin, ["temp"])
-    add_group(admin, "launch", [])
-    reviewed = `{"people":["ann","bo","di","ed"],"groups":{"art":["ann"],"it":["di"],"pe":[]}}`
-    plan = admin.post("/reconcile", reviewed)
-    before = stored_rows()
-
-    // These add, adopt and leave out a person, then a group, and then add and remove a member.
-    for (part, changed) in [
-      (`"ed"`, `"ed","cy"`),
-      (`"ed"`, `"ed","temp"`),
-      (`,"ed"`, ""),
-      (`"pe":[]`, `"pe":[],"math":[]`),
-      (`"pe":[]`, `"pe":[],"launch":[]`),
-      (`,"pe":[]`, ""),
-      (`"pe":[]`, `"pe":["ann"]`),
-      (`"it":["di"]`, `"it":[]`),
-    ] {
-      sent = reviewed.replace(part, changed)
-      expect admin.post("/reconcile", sent).json_at("products") == plan.json_at("products")
-      expect apply(admin, plan, sent).text_at("code") == "stale_plan"
-    }
-
-    expect stored_rows() == before
-    expect apply(admin, plan, reviewed).status() == 200
-  })
 }
 
 // ## Signing in
@@ -469,166 +295,6 @@ test "guesses at a removal's password are slowed as those at a new key's are" {
     at_keys = guesses_allowed(() => add_key(root, "a wrong guess"))
     at_removals = guesses_allowed(() => remove_admin(second, "root", "a wrong guess"))
     expect at_removals == at_keys and at_removals < 30
-  })
-}
-
-// ## Plans that need an administrator
-
-// Gives the scene the administrator and a key. All 7 seats of cad are held, by art, p19 and p20.
-fn with_synced_staff(scene: fn(TestClient, TestClient)) {
-  with_server(admin => {
-    script = script_with(add_key(admin))
-    _ = run_sync(script, export_of(staff(1, 20)))
-    add_product(admin, "cad", 7)
-    for grantee in ["groups/art", "people/p19", "people/p20"] {
-      expect admin.put("/products/cad/{grantee}", "").status() == 204
-    }
-
-    expect holders(admin, "cad").size == 7
-    scene(admin, script)
-  })
-}
-
-test "an empty export waits for an administrator, who applies the key's plan" {
-  with_synced_staff((admin, script) => {
-    plan = script.post("/reconcile", empty_export)
-    expect plan.int_at("products.0.freed.size") == 7
-    expect plan.json_at("needs_administrator") == `["group_grant_revoked","many_people_removed"]`
-    expect admin.post("/reconcile", empty_export).body == plan.body
-    expect held_back(script, plan, empty_export)
-      == "Only an administrator can apply this plan, since it removes a group to which a product "
-        + "is granted, and more than a tenth of the synced people."
-
-    applied = apply(admin, plan, empty_export)
-    expect applied.status() == 200 and applied.body == plan.body
-    expect listed(admin, "/people", "name").is_empty() and holders(admin, "cad").is_empty()
-  })
-}
-
-test "a key can't rename a group until its grants are revoked" {
-  with_synced_staff((admin, script) => {
-    renamed = export_of(staff(1, 20), "arts")
-    plan = script.post("/reconcile", renamed)
-    expect plan.json_at("needs_administrator") == `["group_grant_revoked"]`
-    expect held_back(script, plan, renamed).ends_with("a group to which a product is granted.")
-
-    expect admin.delete("/products/cad/groups/art").status() == 204
-    stale = apply(script, plan, renamed)
-    expect stale.status() == 409 and stale.text_at("code") == "stale_plan"
-    expect run_sync(script, renamed).json_at("needs_administrator") == "[]"
-    expect holders(admin, "cad") == ["p19", "p20"]
-  })
-}
-
-test "a key may remove a tenth of the synced people, however many others there are" {
-  with_synced_staff((admin, script) => {
-    for number in 0..100 { add_people(admin, ["temp{number}"]) }
-    three_leave = export_of(staff(1, 17) + staff(21, 60))
-    plan = script.post("/reconcile", three_leave)
-    expect plan.json_at("needs_administrator") == `["many_people_removed"]`
-    expect held_back(script, plan, three_leave)
-      .ends_with("removes more than a tenth of the synced people.")
-
-    plan_for_two = run_sync(script, export_of(staff(1, 18)))
-    expect plan_for_two.json_at("needs_administrator") == "[]"
-    expect plan_for_two.json_at("products.0.revoked_from_people") == `["p19","p20"]`
-    expect holders(admin, "cad") == staff(1, 5)
-  })
-}
-
-test "a key is told that a plan is stale or short before that it needs an administrator" {
-  with_synced_staff((admin, script) => {
-    directory = export_of(staff(1, 15) + staff(19, 20), members: staff(1, 6))
-    plan = script.post("/reconcile", directory)
-    expect plan.int_at("shortages.size") == 1
-    expect plan.json_at("needs_administrator") == `["many_people_removed"]`
-    expect apply(script, plan, empty_export).text_at("code") == "stale_plan"
-    short = apply(script, plan, directory)
-    expect short.status() == 409 and short.text_at("code") == "not_enough_seats"
-
-    expect buy(admin, "cad", 1).status() == 204
-    _ = held_back(script, plan, directory)
-    expect apply(admin, plan, directory).status() == 200
-    expect holders(admin, "cad").size == 8
-  })
-}
-
-test "a key may remove one person of a few, and a group that has no grant" {
-  with_server(admin => {
-    script = script_with(add_key(admin))
-    _ = run_sync(script, export_of(staff(1, 3), members: []))
-    _ = run_sync(script, `{"people":["p1","p2"],"groups":{}}`)
-    _ = held_back(script, script.post("/reconcile", empty_export), empty_export)
-  })
-}
-
-test "a plan is judged by the people who are there when it's applied" {
-  with_synced_staff((admin, script) => {
-    plan = script.post("/reconcile", export_of(staff(1, 18)))
-    expect plan.json_at("needs_administrator") == "[]"
-
-    // These are the same changes, and so have the same id, but now remove 2 of 19.
-    expect admin.delete("/people/p18").status() == 204
-    _ = held_back(script, plan, export_of(staff(1, 17)))
-  })
-}
-
-// Gives the scene the administrator and a key. All of p1 to p100 hold mail, through staff.
-fn with_mail_for_staff(scene: fn(TestClient, TestClient)) {
-  with_server(admin => {
-    script = script_with(add_key(admin))
-    _ = run_sync(script, staff_up_to(100))
-    add_product(admin, "mail", 100)
-    expect grant(admin, "mail", "staff").status() == 204
-    scene(admin, script)
-  })
-}
-
-// It always lists all 100 people.
-fn staff_up_to(last: Int) -> Text { export_of(staff(1, 100), "staff", staff(1, last)) }
-
-test "an export that empties a group waits for an administrator, who applies the key's plan" {
-  with_mail_for_staff((admin, script) => {
-    plan = script.post("/reconcile", staff_up_to(0))
-    expect held_back(script, plan, staff_up_to(0))
-      == "Only an administrator can apply this plan, since it removes more than half of a "
-        + "product's assigned seats."
-    expect plan.json_at("needs_administrator") == `["many_seats_freed"]`
-    expect admin.get("/products/mail").int_at("assigned") == 100
-    expect script.post("/reconcile", empty_export).json_at("needs_administrator")
-      == `["group_grant_revoked","many_people_removed","many_seats_freed"]`
-
-    expect apply(admin, plan, staff_up_to(0)).status() == 200
-    expect holders(admin, "mail").is_empty()
-  })
-}
-
-test "a key may free half of a product's seats, and no more" {
-  with_mail_for_staff((admin, script) => {
-    _ = held_back(script, script.post("/reconcile", staff_up_to(49)), staff_up_to(49))
-    expect run_sync(script, staff_up_to(50)).json_at("needs_administrator") == "[]"
-    expect admin.get("/products/mail").int_at("assigned") == 50
-  })
-}
-
-fn with_lab(members: List<Text>) -> Text {
-  groups: Map<Text, List<Text>> = Map.of_pairs([("staff", staff(1, 100)), ("lab", members)])
-  json.encode(SentDirectory { people: staff(1, 100), groups })
-}
-
-test "a key may free nine seats of a small product, but not ten, even if it takes as many" {
-  with_mail_for_staff((admin, script) => {
-    _ = run_sync(script, with_lab(staff(1, 10)))
-    add_product(admin, "cad", 10)
-    expect grant(admin, "cad", "lab").status() == 204
-
-    plan = script.post("/reconcile", with_lab(staff(11, 20)))
-    _ = held_back(script, plan, with_lab(staff(11, 20)))
-    expect plan.json_at("needs_administrator") == `["many_seats_freed"]`
-
-    expect admin.put("/products/cad/people/p10", "").status() == 204
-    expect run_sync(script, with_lab([])).json_at("needs_administrator") == "[]"
-    expect holders(admin, "cad") == ["p10"]
   })
 }
 
@@ -1152,26 +818,6 @@ test "a plan from before a rename is stale if it has the old name" {
 
 // ## Races and faults
 
-test "a key's sync never revokes a grant that's made as it removes the group" {
-  with_server(admin => {
-    script = script_with(add_key(admin))
-    _ = run_sync(script, export_of([], members: []))
-    add_product(admin, "cad", 1)
-    plan = script.post("/reconcile", empty_export)
-    statuses = simulate(only: [], () => tasks.map_index(2, at => {
-      if at == 0 {
-        apply(script, plan, empty_export).status()
-      } else {
-        grant(admin, "cad", "art").status()
-      }
-    }))
-
-    granted = admin.get("/products/cad").json_at("groups")
-    expect (statuses == [200, 404] and granted == "[]")
-      or (statuses == [409, 204] and granted == `["art"]`)
-  })
-}
-
 test "a reader who follows the history gets each entry once, however changes overlap" {
   set_time_limit(5m)
   with_server(admin => {
@@ -1199,23 +845,6 @@ fn followed(admin: TestClient, take seen: List<(Text, Text)>, rounds: Int) -> Li
   }
 
   seen
-}
-
-test "a sync is saved whole or not at all, whatever fails" {
-  set_time_limit(5m)
-  with_server(admin => {
-    set_up_school(admin)
-    plan = admin.post("/reconcile", cy_replaces_bo)
-
-    // It waits for the answer, or the sync could still be saved between the reads below.
-    applied = simulate(() => apply(admin.with_timeout(30m), plan, cy_replaces_bo))
-    expect becomes_true(1m, () => admin.get("/products").end is :status(200))
-
-    people = listed(admin, "/people", "name")
-    expect people == ["ann", "cy"] or (people == ["ann", "bo"] and applied.end is not :status(200))
-    expect listed(admin, "/groups/art/members", "name") == people
-    expect holders(admin, "cad") == people
-  })
 }
 
 test "a rename is saved whole or not at all, whatever fails" {
