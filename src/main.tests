@@ -5,14 +5,12 @@ import sql
 import tasks
 import time
 import server/db { Schema }
-import server/scenarios { Reply, TestClient, anonymous, as_user, becomes_true, wait }
+import server/scenarios { Reply, TestClient, as_user }
 import server/test_db
 import ./model { Action, Group, Listing, Model, Outcome, Person, Product }
 import ./scenes/helpers {
-  SentDirectory, add, add_admin, add_group, add_key, add_people, add_product, apply, buy,
-  change_password, cy_replaces_bo, grant, grant_cad_three_ways, held_back, holders, holders_at,
-  join, just_before, listed, log_in, password, password_of, remove_admin, rename, retire, run_sync,
-  script_with, set_up_school, summaries, time_of, usage,
+  SentDirectory, add, add_key, apply, buy, grant, holders_at, join, log_in, password, rename,
+  retire, script_with, summaries, usage,
 }
 
 with scenarios
@@ -105,405 +103,8 @@ pub fn stored_rows() -> List<List<Text?>> {
     """)
 }
 
-// ## Renames
-
-fn members(admin: TestClient, group: Str) -> List<Text> {
-  listed(admin, "/groups/{group}/members", "name")
-}
-
-test "a person and a group go by their new names, and the old ones start again with nothing" {
-  with_server(root => {
-    add_people(root, ["ann", "bo"])
-    add_group(root, "art", ["ann", "bo"])
-    add_group(root, "it", ["ann"])
-
-    expect rename(root, "/people/ann", "ann.lee").status() == 204
-    expect root.get("/people/ann.lee").body
-      == `{"name":"ann.lee","source":"manual","groups":["art","it"],"seats":[]}`
-    expect root.get("/people/ann").status() == 404 and members(root, "art") == ["ann.lee", "bo"]
-
-    expect rename(root, "/groups/art", "design").status() == 204
-    expect listed(root, "/groups", "name") == ["design", "it"]
-    expect members(root, "design") == ["ann.lee", "bo"]
-    add_people(root, ["ann"])
-    add_group(root, "art", [])
-    expect root.get("/people/ann").json_at("groups") == "[]" and members(root, "art").is_empty()
-
-    // A person and a group may share a name.
-    expect rename(root, "/people/bo", "design").status() == 204
-    expect rename(root, "/groups/it", "ann").status() == 204
-    expect members(root, "design") == ["ann.lee", "design"] and members(root, "ann") == ["ann.lee"]
-    expect summaries(root) == []
-  })
-}
-
-test "a renamed person keeps their grants and seats with none to spare, and the history says so" {
-  with_server(root => {
-    grant_cad_three_ways(root)
-    expect retire(root, "cad", 1).status() == 204
-    for (product, grantee) in [("mail", "groups/it"), ("paint", "people/ann")] {
-      add_product(root, product, 1)
-      expect root.put("/products/{product}/{grantee}", "").status() == 204
-    }
-
-    seats = ["cad", "mail", "paint"].map(product => "/products/{product}/seats")
-    (held, earlier) = (seats.map(path => root.get(path).body), root.get("/history"))
-    count = earlier.int_at("items.size")
-    for _ in 0..2 {
-      retrying = root.with_header("idempotency-key", "wedding")
-      expect rename(retrying, "/people/ann", "ann.lee").status() == 204
-    }
-
-    add_people(root, ["ann"])
-    expect buy(root, "paint", 1).status() == 204
-    expect root.get("/people/ann").json_at("seats") == "[]"
-    expect seats.map(path => root.get(path).body)
-      == held.map(body => body.replace(`"ann"`, `"ann.lee"`))
-
-    history = root.get("/history")
-    expect history.body.starts_with(earlier.body.trim_suffix("]}"))
-    expect history.json_at("items.{count + 2}.why")
-      == `[{"reason":"renamed","from":"ann","to":"ann.lee"}]`
-    expect summaries(root)[count..] == [
-      "cad revoked ann",
-      "cad granted ann.lee",
-      "cad freed ann renamed ann ann.lee",
-      "cad taken ann.lee renamed ann ann.lee",
-      "mail freed ann renamed ann ann.lee",
-      "mail taken ann.lee renamed ann ann.lee",
-      "paint revoked ann",
-      "paint granted ann.lee",
-      "paint freed ann renamed ann ann.lee",
-      "paint taken ann.lee renamed ann ann.lee",
-      "paint bought 1",
-    ]
-
-    // The lookups go by name, as NOTES.md says.
-    at = time_of(root, count + 1)
-    expect root.get("/people/ann.lee").text_at("seats.0.since") == at
-    expect holders_at(root, just_before(at), "mail").text_at("items.0.person") == "ann"
-    expect holders_at(root, at, "mail").text_at("items.0.person") == "ann.lee"
-    expect usage(root, just_before(at), at, "mail").body
-      == `{"purchased":1,"assigned":1,"peak":1,"people":2}`
-  })
-}
-
-test "a renamed group keeps its members and grants, and a namesake doesn't inherit them" {
-  with_server(root => {
-    grant_cad_three_ways(root)
-    expect retire(root, "cad", 1).status() == 204
-    (ann, earlier) = (root.get("/people/ann").body, summaries(root))
-
-    expect rename(root, "/groups/art", "design").status() == 204
-    expect listed(root, "/groups", "name") == ["design", "it"]
-    expect members(root, "design") == ["ann", "bo"]
-    expect root.get("/groups/art/members").status() == 404
-    expect root.get("/people/ann").body == ann.replace(`"art"`, `"design"`)
-    expect summaries(root) == earlier + ["cad revoked group art", "cad granted group design"]
-
-    add_group(root, "art", [])
-    expect members(root, "art").is_empty() and join(root, "art", "cy").status() == 204
-    expect holders(root, "cad") == ["ann", "bo"]
-  })
-}
-
-test "a rename that's refused, or is to the same name, changes nothing" {
-  (list, name, other, unknown) =
-    each(("/people", "bo", "ann", "unknown_person"), ("/groups", "art", "it", "unknown_group"))
-  with_server(root => {
-    grant_cad_three_ways(root)
-    (path, before) = ("{list}/{name}", stored_rows())
-    taken = rename(root, path, other)
-    expect taken.status() == 409 and taken.text_at("code") == "name_taken"
-    for malformed in ["Bo", "", "a b", "a".repeat(255)] {
-      expect rename(root, path, malformed).status() == 400
-    }
-
-    expect rename(root, "{list}/nobody", "Bo").status() == 400
-    for new in ["sam", other, "nobody"] {
-      missing = rename(root, "{list}/nobody", new)
-      expect missing.status() == 404 and missing.text_at("code") == unknown
-    }
-
-    for client in [script_with(add_key(root)), anonymous()] {
-      expect rename(client, path, "sam").status() == 401
-    }
-
-    expect rename(root, "/products/cad", "sam").status() == 404
-    expect rename(root, path, name).status() == 204
-    expect stored_rows() == before
-  })
-}
-
-const old_names: Str = `{"people":["cy","dee"],"groups":{"ops":["cy","dee"]}}`
-const new_names: Str = `{"people":["cyd","dee"],"groups":{"platform":["cyd","dee"]}}`
-
-// Gives the scene the administrator and a key that has synced `old_names`, with cad granted to ops
-// and to cy if `has_grants`. The administrator has since made the renames that `new_names` has.
-fn with_renamed_staff(has_grants: Bool, scene: fn(TestClient, TestClient)) {
-  with_server(root => {
-    script = script_with(add_key(root))
-    _ = run_sync(script, old_names)
-    if has_grants {
-      add_product(root, "cad", 2)
-      for grantee in ["groups/ops", "people/cy"] {
-        expect root.put("/products/cad/{grantee}", "").status() == 204
-      }
-    }
-
-    expect rename(root, "/people/cy", "cyd").status() == 204
-    expect rename(root, "/groups/ops", "platform").status() == 204
-    scene(root, script)
-  })
-}
-
-test "after a rename, an export with the new names finds nothing to change" {
-  with_renamed_staff(has_grants: each(false, true), (root, script) => {
-    expect listed(root, "/people", "source") == ["sync", "sync"]
-    expect listed(root, "/groups", "source") == ["sync"]
-
-    before = stored_rows()
-    plan = run_sync(script, new_names)
-    unchanged = `{"added":[],"adopted":[],"removed":[]}`
-    expect plan.json_at("directory")
-      == `{"people":` + unchanged + `,"groups":` + unchanged + `,"members":[]}`
-    expect plan.json_at("products") == "[]" and stored_rows() == before
-  })
-}
-
-test "after a rename, an export with the old names is treated like any other" {
-  has_grants = each(false, true)
-  with_renamed_staff(has_grants, (_, script) => {
-    plan = script.post("/reconcile", old_names)
-    expect plan.json_at("directory.people") == `{"added":["cy"],"adopted":[],"removed":["cyd"]}`
-    expect plan.json_at("directory.groups")
-      == `{"added":["ops"],"adopted":[],"removed":["platform"]}`
-    if has_grants {
-      _ = held_back(script, plan, old_names)
-    } else {
-      expect apply(script, plan, old_names).status() == 200
-    }
-  })
-}
-
-test "a plan from before a rename is stale if it has the old name" {
-  with_renamed_staff(has_grants: each(false, true), (root, script) => {
-    dee_leaves = `{"people":["cyd","dee"],"groups":{"platform":["cyd"]}}`
-    plan = script.post("/reconcile", dee_leaves)
-    expect rename(root, "/people/dee", "di").status() == 204
-    stale = apply(script, plan, dee_leaves)
-    expect stale.status() == 409 and stale.text_at("code") == "stale_plan"
-    expect members(root, "platform") == ["cyd", "di"]
-  })
-}
-
-// ## Races and faults
-
-test "a rename is saved whole or not at all, whatever fails" {
-  set_time_limit(5m)
-  (list, name) = each(("/people", "ann"), ("/groups", "art"))
-  with_server(admin => {
-    set_up_school(admin)
-    expect admin.put("/products/cad/people/ann", "").status() == 204
-    paths = ["/people", "/groups", "/products/cad", "/products/cad/seats"]
-    (rows, before) = (stored_rows(), paths.map(path => admin.get(path).body))
-
-    // The new name is listed in the same place as the old one.
-    renamed = simulate(() => rename(admin, "{list}/{name}", "al"))
-    expect becomes_true(1m, () => admin.get("/products").end is :status(200))
-    expect (stored_rows() == rows and renamed.end is not :status(204))
-      or paths.map(path => admin.get(path).body)
-        == before.map(body => body.replace("\"{name}\"", `"al"`))
-  })
-}
-
-// slow/removal_during_sync.py tries this with a real sync.
-test "a removal can outwait the longest change that the leaver may have under way" {
-  expect license_work.time_limit is some(longest)
-    and access.outlasts_changes.time_limit is some(allowed)
-    and allowed > longest
-}
-
-// ## During a long sync
-
-// Has a sync replace bo with cy, and stalls it as it removes bo, when it has already saved cad. It
-// goes on once it has been stalled for that long. Returns its reply, and what `meanwhile` did.
-fn during_sync<R: Owned>(
-  syncer: TestClient,
-  stalled_for: Duration,
-  meanwhile: concurrent fn() -> R,
-) -> (Reply, R) {
-  plan = syncer.post("/reconcile", cy_replaces_bo)
-  (_, synced, result) = tasks.all(
-    () => lock_person("bo", stalled_for),
-    () => {
-      wait(1s)
-      apply(syncer.with_timeout(30m), plan, cy_replaces_bo)
-    },
-    () => {
-      wait(5s)
-      meanwhile()
-    },
-  )
-  (synced, result)
-}
-
-fn lock_person(name: Str, lasting: Duration) {
-  var own = test_db.of_scene()
-  own.idle_transaction_timeout = none
-  with db.Pool = db.new_pool(), db.Db = own {
-    db.transaction_no_retry(tx => {
-      _ = tx.one<Text>(db.unchecked("select name from person where name = {name} for update"))
-      wait(lasting)
-    })
-  }
-}
-
-test "a key is revoked during its own long sync, and saves nothing afterward" {
-  with_server(admin => {
-    set_up_school(admin)
-    key = add_key(admin)
-    script = script_with(key)
-    (synced, (revoked, rows)) = during_sync(script, 2m, () => {
-      (admin.with_timeout(30m).delete("/keys/{key.text_at("id")}"), stored_rows())
-    })
-
-    expect revoked.status() == 204 and synced.status() == 200 and stored_rows() == rows
-    expect script.post("/reconcile", cy_replaces_bo).status() == 401
-  })
-}
-
-test "an administrator changes their password during their own long sync" {
-  with_server(admin => {
-    set_up_school(admin)
-    (synced, changed) =
-      during_sync(admin, 2m, () => change_password(admin.with_timeout(30m), "a newer secret"))
-
-    expect changed.status() == 200 and synced.status() == 200
-    expect log_in(password).status() == 401 and log_in("a newer secret").status() == 200
-  })
-}
-
-type Ending = revocation | logout | new_password | removal
-
-// Returns a second administrator, and a caller whose access this would end.
-fn parties_to(ending: Ending, root: TestClient) -> (TestClient, TestClient) {
-  second = add_admin("second")
-  (second, if ending is :revocation { script_with(add_key(root)) } else { root })
-}
-
-fn end_access(ending: Ending, caller: TestClient, second: TestClient) -> Reply {
-  (own, other) = (caller.with_timeout(30m), second.with_timeout(30m))
-  match ending {
-    :revocation => other.delete("/keys/{listed(other, "/keys", "id")[0]}")
-    :logout => own.post("/logout", "")
-    :new_password => change_password(own, "a newer secret")
-    :removal => remove_admin(other, "root", password_of("second"))
-  }
-}
-
-test "whatever ends a caller's access outwaits their longest sync, and then they save nothing" {
-  set_time_limit(5m)
-  ending = each(Ending.all)
-  longest = license_work.time_limit else panic("a sync has a time limit")
-  with_server(root => {
-    set_up_school(root)
-    (second, caller) = parties_to(ending, root)
-    (synced, (ended, rows)) =
-      during_sync(caller, longest - 10s, () => (end_access(ending, caller, second), stored_rows()))
-
-    expect ended.status() == if ending is :new_password { 200 } else { 204 }
-    expect synced.status() == 200
-    directory = `{"people":["ann"],"groups":{"art":["ann"]}}`
-    expect apply(caller, second.post("/reconcile", directory), directory).status() == 401
-    expect stored_rows() == rows
-  })
-}
-
-// Expects a login and reads of each kind to be answered at once.
-fn expect_prompt_service(name: Str = "root", typed: Str = password) {
-  began = Clock.monotonic()
-  reader = as_user("reader").with_login(log_in(typed, name))
-  for path in ["/groups", "/history", "/people/ann"] { expect reader.get(path).status() == 200 }
-  expect Clock.monotonic() - began < 2s
-}
-
-test "others can sign in, however often someone asks to end a syncing caller's access" {
-  set_time_limit(5m)
-  ending = each(Ending.all)
-  with_server(root => {
-    set_up_school(root)
-    (second, caller) = parties_to(ending, root)
-    (synced, statuses) = during_sync(caller, 2m, () => tasks.map_index(21, at => {
-      wait(at * 100ms)
-      if at < 20 { return end_access(ending, caller, second).status() }
-      expect_prompt_service("second", password_of("second"))
-      200
-    }))
-
-    expect synced.status() == 200 and statuses[0] is 200 | 204
-    expect statuses.all(status => status < 500)
-    expect caller.post("/reconcile", cy_replaces_bo).status() == 401
-  })
-}
-
-// Makes the change of that kind which has this number. None alters the plan to replace bo with cy.
-type Unrelated =
-  | purchase
-  | retirement
-  | grant
-  | group_grant
-  | joining
-  | newcomer
-  | renaming
-  | leaver
-
-fn change_unrelated(kind: Unrelated, admin: TestClient, number: Int) -> Reply {
-  temp = "temp{number}"
-  match kind {
-    :purchase => buy(admin, "paint", 1)
-    :retirement => retire(admin, "paint", 1)
-    :grant => admin.put("/products/paint/people/{temp}", "")
-    :group_grant => grant(admin, "paint", temp)
-    :joining => join(admin, "club", temp)
-    :newcomer => add(admin, "/people", "new{number}")
-    :renaming => rename(admin, "/people/{temp}", "new{number}")
-    :leaver => admin.delete("/people/{temp}")
-  }
-}
-
-test "a sync goes through, however often a change that leaves its plan as it was is made" {
-  set_time_limit(5m)
-  kind = each(Unrelated.all)
-  with_server(admin => {
-    set_up_school(admin)
-    add_product(admin, "paint", 100)
-    add_group(admin, "club", [])
-    expect grant(admin, "paint", "club").status() == 204
-    rounds = 20
-    for number in 0..rounds {
-      add_people(admin, ["temp{number}"])
-      add_group(admin, "temp{number}", [])
-    }
-
-    // Each round's lock queues behind the sync, so every try is stalled while a change is made.
-    plan = admin.post("/reconcile", cy_replaces_bo)
-    tasks.each_index(1 + 2 * rounds, at => {
-      round = at / 2
-      if round == rounds {
-        wait(1s)
-        expect apply(admin.with_timeout(30m), plan, cy_replaces_bo).status() == 200
-      } else if at % 2 == 0 {
-        wait(round * 5s)
-        lock_person("bo", if round == 0 { 7s } else { 5s }) catch _ {}  // It fails once bo is gone.
-      } else {
-        wait(round * 5s + 3s)
-        expect change_unrelated(kind, admin, round).status() is 201 | 204
-      }
-    })
-
-    expect holders(admin, "cad") == ["ann", "cy"]
-  })
+pub fn sync_time_limit() -> Duration {
+  license_work.time_limit else panic("a sync has a time limit")
 }
 
 // ## Against the model
