@@ -5,7 +5,7 @@ import time
 import server/db { Schema }
 import server/scenarios { Reply, TestClient, anonymous, as_user, start }
 import ../database
-import ../main { stored_rows, with_server_on }
+import ../main { stored_rows, with_server, with_server_on }
 
 // ## Signing in
 
@@ -174,6 +174,29 @@ pub fn usage(admin: TestClient, from: Str, to: Str, product: Str = "cad") -> Rep
 }
 
 // ## Starting points
+
+// Each of `grantees` is the end of a grant's path, as in "groups/art". They need all of the seats.
+pub data FullProduct { name: Text, seats: Int, grantees: List<Text> }
+
+pub data Firm { directory: Text, products: List<FullProduct> }
+
+// Gives the scene the administrator, and a key that has synced the firm's directory.
+pub fn with_firm(firm: Firm, scene: fn(TestClient, TestClient)) {
+  with_server(admin => {
+    script = script_with(add_key(admin))
+    _ = run_sync(script, firm.directory)
+    for product in firm.products {
+      add_product(admin, product.name, product.seats)
+      for grantee in product.grantees {
+        expect admin.put("/products/{product.name}/{grantee}", "").status() == 204
+      }
+
+      expect holders(admin, product.name).size == product.seats
+    }
+
+    scene(admin, script)
+  })
+}
 
 // Ann and bo hold the only two seats of cad, through art.
 pub fn set_up_school(admin: TestClient) {

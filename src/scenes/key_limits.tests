@@ -1,32 +1,37 @@
 // The plans that a key may not apply, and that need an administrator.
 import json
 import tasks
-import server/scenarios { TestClient }
+import server/scenarios
 import ../main { with_server }
 import ./helpers {
-  SentDirectory, add_key, add_people, add_product, apply, buy, empty_export, export_of, grant,
-  held_back, holders, listed, run_sync, script_with, staff,
+  Firm, FullProduct, SentDirectory, add_key, add_people, add_product, apply, buy, empty_export,
+  export_of, grant, held_back, holders, listed, run_sync, script_with, staff, with_firm,
 }
 
 with scenarios
 
-// Gives the scene the administrator and a key. All 7 seats of cad are held, by art, p19 and p20.
-fn with_synced_staff(scene: fn(TestClient, TestClient)) {
-  with_server(admin => {
-    script = script_with(add_key(admin))
-    _ = run_sync(script, export_of(staff(1, 20)))
-    add_product(admin, "cad", 7)
-    for grantee in ["groups/art", "people/p19", "people/p20"] {
-      expect admin.put("/products/cad/{grantee}", "").status() == 204
-    }
+// P1 to p5 hold cad through art, and p19 and p20 by grants of their own.
+fn firm_of_20() -> Firm {
+  cad = FullProduct { name: "cad", seats: 7, grantees: ["groups/art", "people/p19", "people/p20"] }
+  Firm { directory: export_of(staff(1, 20)), products: [cad] }
+}
 
-    expect holders(admin, "cad").size == 7
-    scene(admin, script)
-  })
+// P1 to p100 all hold mail, through staff.
+fn firm_of_100() -> Firm {
+  mail = FullProduct { name: "mail", seats: 100, grantees: ["groups/staff"] }
+  Firm { directory: export_with_staff_up_to(100), products: [mail] }
+}
+
+// Both of these list all 100 people.
+fn export_with_staff_up_to(last: Int) -> Text { export_of(staff(1, 100), "staff", staff(1, last)) }
+
+fn export_with_lab(members: List<Text>) -> Text {
+  groups: Map<Text, List<Text>> = Map.of_pairs([("staff", staff(1, 100)), ("lab", members)])
+  json.encode(SentDirectory { people: staff(1, 100), groups })
 }
 
 test "an empty export waits for an administrator, who applies the key's plan" {
-  with_synced_staff((admin, script) => {
+  with_firm(firm_of_20(), (admin, script) => {
     plan = script.post("/reconcile", empty_export)
     expect plan.int_at("products.0.freed.size") == 7
     expect plan.json_at("needs_administrator") == `["group_grant_revoked","many_people_removed"]`
@@ -42,7 +47,7 @@ test "an empty export waits for an administrator, who applies the key's plan" {
 }
 
 test "a key can't rename a group until its grants are revoked" {
-  with_synced_staff((admin, script) => {
+  with_firm(firm_of_20(), (admin, script) => {
     renamed = export_of(staff(1, 20), "arts")
     plan = script.post("/reconcile", renamed)
     expect plan.json_at("needs_administrator") == `["group_grant_revoked"]`
@@ -57,7 +62,7 @@ test "a key can't rename a group until its grants are revoked" {
 }
 
 test "a key may remove a tenth of the synced people, however many others there are" {
-  with_synced_staff((admin, script) => {
+  with_firm(firm_of_20(), (admin, script) => {
     for number in 0..100 { add_people(admin, ["temp{number}"]) }
     three_leave = export_of(staff(1, 17) + staff(21, 60))
     plan = script.post("/reconcile", three_leave)
@@ -73,7 +78,7 @@ test "a key may remove a tenth of the synced people, however many others there a
 }
 
 test "a key is told that a plan is stale or short before that it needs an administrator" {
-  with_synced_staff((admin, script) => {
+  with_firm(firm_of_20(), (admin, script) => {
     directory = export_of(staff(1, 15) + staff(19, 20), members: staff(1, 6))
     plan = script.post("/reconcile", directory)
     expect plan.int_at("shortages.size") == 1
@@ -99,7 +104,7 @@ test "a key may remove one person of a few, and a group that has no grant" {
 }
 
 test "a plan is judged by the people who are there when it's applied" {
-  with_synced_staff((admin, script) => {
+  with_firm(firm_of_20(), (admin, script) => {
     plan = script.post("/reconcile", export_of(staff(1, 18)))
     expect plan.json_at("needs_administrator") == "[]"
 
@@ -109,24 +114,10 @@ test "a plan is judged by the people who are there when it's applied" {
   })
 }
 
-// Gives the scene the administrator and a key. All of p1 to p100 hold mail, through staff.
-fn with_mail_for_staff(scene: fn(TestClient, TestClient)) {
-  with_server(admin => {
-    script = script_with(add_key(admin))
-    _ = run_sync(script, staff_up_to(100))
-    add_product(admin, "mail", 100)
-    expect grant(admin, "mail", "staff").status() == 204
-    scene(admin, script)
-  })
-}
-
-// It always lists all 100 people.
-fn staff_up_to(last: Int) -> Text { export_of(staff(1, 100), "staff", staff(1, last)) }
-
 test "an export that empties a group waits for an administrator, who applies the key's plan" {
-  with_mail_for_staff((admin, script) => {
-    plan = script.post("/reconcile", staff_up_to(0))
-    expect held_back(script, plan, staff_up_to(0))
+  with_firm(firm_of_100(), (admin, script) => {
+    plan = script.post("/reconcile", export_with_staff_up_to(0))
+    expect held_back(script, plan, export_with_staff_up_to(0))
       == "Only an administrator can apply this plan, since it removes more than half of a "
         + "product's assigned seats."
     expect plan.json_at("needs_administrator") == `["many_seats_freed"]`
@@ -134,36 +125,35 @@ test "an export that empties a group waits for an administrator, who applies the
     expect script.post("/reconcile", empty_export).json_at("needs_administrator")
       == `["group_grant_revoked","many_people_removed","many_seats_freed"]`
 
-    expect apply(admin, plan, staff_up_to(0)).status() == 200
+    expect apply(admin, plan, export_with_staff_up_to(0)).status() == 200
     expect holders(admin, "mail").is_empty()
   })
 }
 
 test "a key may free half of a product's seats, and no more" {
-  with_mail_for_staff((admin, script) => {
-    _ = held_back(script, script.post("/reconcile", staff_up_to(49)), staff_up_to(49))
-    expect run_sync(script, staff_up_to(50)).json_at("needs_administrator") == "[]"
+  with_firm(firm_of_100(), (admin, script) => {
+    _ = held_back(
+      script,
+      script.post("/reconcile", export_with_staff_up_to(49)),
+      export_with_staff_up_to(49),
+    )
+    expect run_sync(script, export_with_staff_up_to(50)).json_at("needs_administrator") == "[]"
     expect admin.get("/products/mail").int_at("assigned") == 50
   })
 }
 
-fn with_lab(members: List<Text>) -> Text {
-  groups: Map<Text, List<Text>> = Map.of_pairs([("staff", staff(1, 100)), ("lab", members)])
-  json.encode(SentDirectory { people: staff(1, 100), groups })
-}
-
 test "a key may free nine seats of a small product, but not ten, even if it takes as many" {
-  with_mail_for_staff((admin, script) => {
-    _ = run_sync(script, with_lab(staff(1, 10)))
+  with_firm(firm_of_100(), (admin, script) => {
+    _ = run_sync(script, export_with_lab(staff(1, 10)))
     add_product(admin, "cad", 10)
     expect grant(admin, "cad", "lab").status() == 204
 
-    plan = script.post("/reconcile", with_lab(staff(11, 20)))
-    _ = held_back(script, plan, with_lab(staff(11, 20)))
+    plan = script.post("/reconcile", export_with_lab(staff(11, 20)))
+    _ = held_back(script, plan, export_with_lab(staff(11, 20)))
     expect plan.json_at("needs_administrator") == `["many_seats_freed"]`
 
     expect admin.put("/products/cad/people/p10", "").status() == 204
-    expect run_sync(script, with_lab([])).json_at("needs_administrator") == "[]"
+    expect run_sync(script, export_with_lab([])).json_at("needs_administrator") == "[]"
     expect holders(admin, "cad") == ["p10"]
   })
 }

@@ -2,9 +2,9 @@
 import server/scenarios { TestClient, anonymous, becomes_true }
 import ../main { stored_rows, with_server }
 import ./helpers {
-  add_group, add_key, add_people, add_product, apply, buy, grant_cad_three_ways, held_back, holders,
-  holders_at, join, just_before, listed, rename, retire, run_sync, script_with, set_up_school,
-  summaries, time_of, usage,
+  Firm, FullProduct, add_group, add_key, add_people, add_product, apply, buy, grant_cad_three_ways,
+  held_back, holders, holders_at, join, just_before, listed, rename, retire, run_sync, script_with,
+  set_up_school, summaries, time_of, usage, with_firm,
 }
 
 with scenarios
@@ -140,27 +140,19 @@ test "a rename that's refused, or is to the same name, changes nothing" {
 const old_names: Str = `{"people":["cy","dee"],"groups":{"ops":["cy","dee"]}}`
 const new_names: Str = `{"people":["cyd","dee"],"groups":{"platform":["cyd","dee"]}}`
 
-// Gives the scene the administrator and a key that has synced `old_names`, with cad granted to ops
-// and to cy if `has_grants`. The administrator has since made the renames that `new_names` has.
-fn with_renamed_staff(has_grants: Bool, scene: fn(TestClient, TestClient)) {
-  with_server(root => {
-    script = script_with(add_key(root))
-    _ = run_sync(script, old_names)
-    if has_grants {
-      add_product(root, "cad", 2)
-      for grantee in ["groups/ops", "people/cy"] {
-        expect root.put("/products/cad/{grantee}", "").status() == 204
-      }
-    }
+fn firm_with_old_names(has_grants: Bool) -> Firm {
+  cad = FullProduct { name: "cad", seats: 2, grantees: ["groups/ops", "people/cy"] }
+  Firm { directory: old_names, products: if has_grants { [cad] } else { [] } }
+}
 
-    expect rename(root, "/people/cy", "cyd").status() == 204
-    expect rename(root, "/groups/ops", "platform").status() == 204
-    scene(root, script)
-  })
+fn give_new_names(root: TestClient) {
+  expect rename(root, "/people/cy", "cyd").status() == 204
+  expect rename(root, "/groups/ops", "platform").status() == 204
 }
 
 test "after a rename, an export with the new names finds nothing to change" {
-  with_renamed_staff(has_grants: each(false, true), (root, script) => {
+  with_firm(firm_with_old_names(has_grants: each(false, true)), (root, script) => {
+    give_new_names(root)
     expect listed(root, "/people", "source") == ["sync", "sync"]
     expect listed(root, "/groups", "source") == ["sync"]
 
@@ -175,7 +167,8 @@ test "after a rename, an export with the new names finds nothing to change" {
 
 test "after a rename, an export with the old names is treated like any other" {
   has_grants = each(false, true)
-  with_renamed_staff(has_grants, (_, script) => {
+  with_firm(firm_with_old_names(has_grants), (root, script) => {
+    give_new_names(root)
     plan = script.post("/reconcile", old_names)
     expect plan.json_at("directory.people") == `{"added":["cy"],"adopted":[],"removed":["cyd"]}`
     expect plan.json_at("directory.groups")
@@ -189,7 +182,8 @@ test "after a rename, an export with the old names is treated like any other" {
 }
 
 test "a plan from before a rename is stale if it has the old name" {
-  with_renamed_staff(has_grants: each(false, true), (root, script) => {
+  with_firm(firm_with_old_names(has_grants: each(false, true)), (root, script) => {
+    give_new_names(root)
     dee_leaves = `{"people":["cyd","dee"],"groups":{"platform":["cyd"]}}`
     plan = script.post("/reconcile", dee_leaves)
     expect rename(root, "/people/dee", "di").status() == 204
