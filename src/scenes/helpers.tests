@@ -158,9 +158,16 @@ pub fn summaries(admin: TestClient, query: Str = "") -> List<Text> {
   page.at("items").items().map(entry => summary_of(entry))
 }
 
-// Returns the time of the entry with this number, counting from 1.
-pub fn time_of(admin: TestClient, number: Int) -> Text {
-  admin.get("/history").text_at("items.{number - 1}.at")
+// Returns a field of the one entry that has this summary, as JSON.
+pub fn field_of(admin: TestClient, summary: Str, field: Str) -> Text {
+  all = summaries(admin)
+  expect all.count(other => other == summary) == 1
+  at = all.find_where(other => other == summary) else panic("it was just counted")
+  admin.get("/history").json_at("items.{at}.{field}")
+}
+
+pub fn time_of(admin: TestClient, summary: Str) -> Text {
+  json.decode<Text>(field_of(admin, summary, "at"))
 }
 
 pub fn just_before(at: Str) -> Text { time.format((time.parse(at) else panic("not a time")) - 1us) }
@@ -209,7 +216,12 @@ pub const cy_replaces_bo: Str = `{"people":["ann","cy"],"groups":{"art":["ann","
 
 // Gives the scene a server that has just started on rows which the version before the history left.
 pub fn with_upgraded_server(rows: Sql, scene: fn(TestClient)) {
-  with_server_on(database.Migrations.steps[..11], [rows], scene)
+  steps = database.Migrations.steps
+  first_of_history = steps.find_where(step => {
+    step.statement().text_if_constant() is some(text) and text.contains("table history_start")
+  })
+
+  with_server_on(steps[..first_of_history else panic("a step adds the history")], [rows], scene)
 }
 
 pub const old_school: Sql = """
@@ -223,7 +235,8 @@ pub const old_school: Sql = """
   insert into seat values ('cad', 'bo'), ('cad', 'ann')
   """
 
-// This, `swap_bo_for_cy` and `sync_dee_in` follow one another.
+// Ann holds one of cad's three seats through art, it and a grant of her own, and bo one through
+// art. Cy is in no group.
 pub fn grant_cad_three_ways(root: TestClient) {
   add_people(root, ["ann", "bo", "cy"])
   add_product(root, "cad", 3)
@@ -234,25 +247,33 @@ pub fn grant_cad_three_ways(root: TestClient) {
   }
 }
 
-pub fn swap_bo_for_cy(root: TestClient) {
-  for _ in 0..2 {
-    expect retire(root.with_header("idempotency-key", "spare seat"), "cad", 1).status() == 204
-  }
-
-  expect join(root, "art", "cy").status() == 409 and retire(root, "cad", 1).status() == 409
-  expect grant(root, "cad", "art").status() == 204
-  expect root.delete("/groups/art/members/ann").status() == 204
-  expect root.post("/reconcile", dee_replaces_cy).status() == 200
-
-  expect root.delete("/groups/art/members/bo").status() == 204
-  expect join(root, "art", "cy").status() == 204
-}
-
 pub const dee_replaces_cy: Str = `{"people":["cy","dee"],"groups":{"art":["dee"]}}`
 
-// Returns the key and the plan.
-pub fn sync_dee_in(root: TestClient) -> (Reply, Reply) {
+// Starting from empty data, this passes bo's seat to cy by hand, and then to dee by a key's sync.
+// Returns that key and its plan.
+pub fn pass_a_seat_along(root: TestClient) -> (Reply, Reply) {
+  grant_cad_three_ways(root)
+  expect retire(root, "cad", 1).status() == 204
+  for person in ["ann", "bo"] {
+    expect root.delete("/groups/art/members/{person}").status() == 204
+  }
+
+  expect join(root, "art", "cy").status() == 204
   key = add_key(root)
   plan = run_sync(script_with(key), dee_replaces_cy)
+
+  expect summaries(root) == [
+    "cad bought 3",
+    "cad granted group art",
+    "cad taken ann granted art",
+    "cad taken bo granted art",
+    "cad granted group it",
+    "cad granted ann",
+    "cad retired 1",
+    "cad freed bo left_group art",
+    "cad taken cy joined_group art",
+    "cad freed cy left_group art",
+    "cad taken dee joined_group art",
+  ]
   (key, plan)
 }

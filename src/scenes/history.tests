@@ -8,9 +8,10 @@ import server/scenarios { TestClient, start, wait }
 import ../database
 import ../main { with_server, with_server_on }
 import ./helpers {
-  add_admin, add_people, add_product, apply, buy, cy_replaces_bo, empty_export,
-  grant_cad_three_ways, listed, old_school, password_of, remove_admin, run_sync, set_up_school,
-  summaries, summary_of, swap_bo_for_cy, sync_dee_in, time_of, with_upgraded_server,
+  add_admin, add_people, add_product, apply, buy, cy_replaces_bo, dee_replaces_cy, empty_export,
+  field_of, grant, grant_cad_three_ways, join, listed, old_school, pass_a_seat_along, password_of,
+  remove_admin, retire, run_sync, set_up_school, summaries, summary_of, time_of,
+  with_upgraded_server,
 }
 
 with scenarios
@@ -127,9 +128,20 @@ test "the history has each purchase, grant and seat, with who changed it and why
 test "refusals, repeats and dry reconciles add nothing to the history" {
   with_server(root => {
     grant_cad_three_ways(root)
-    swap_bo_for_cy(root)
-    expect summaries(root)[6..]
-      == ["cad retired 1", "cad freed bo left_group art", "cad taken cy joined_group art"]
+    earlier = summaries(root)
+    for _ in 0..2 {
+      expect retire(root.with_header("idempotency-key", "spare seat"), "cad", 1).status() == 204
+    }
+
+    expect join(root, "art", "cy").status() == 409 and retire(root, "cad", 1).status() == 409
+    expect grant(root, "cad", "art").status() == 204
+    expect root.delete("/groups/art/members/ann").status() == 204
+    expect root.post("/reconcile", dee_replaces_cy).status() == 200
+
+    expect root.delete("/groups/art/members/bo").status() == 204
+    expect join(root, "art", "cy").status() == 204
+    expect summaries(root)
+      == earlier + ["cad retired 1", "cad freed bo left_group art", "cad taken cy joined_group art"]
   })
 }
 
@@ -150,8 +162,8 @@ test "a change's time in the history is when it was made" {
     add_product(root, "cad", 1)
     wait(1h)
     before = Clock.now()
-    expect buy(root, "cad", 1).status() == 204
-    expect time.parse(time_of(root, 2)) is some(at) and before <= at <= Clock.now()
+    expect buy(root, "cad", 2).status() == 204
+    expect time.parse(time_of(root, "cad bought 2")) is some(at) and before <= at <= Clock.now()
   })
 }
 
@@ -166,46 +178,44 @@ test "each change is later than the last in the history, even if the clock has g
 
 test "a sync's entries in the history name its plan, and its key or its administrator" {
   with_server(root => {
-    grant_cad_three_ways(root)
-    swap_bo_for_cy(root)
-    (key, plan) = sync_dee_in(root)
+    (key, plan) = pass_a_seat_along(root)
+    earlier = summaries(root)
     emptying = run_sync(root, empty_export)
-    expect summaries(root)[9..] == [
-      "cad freed cy left_group art",
-      "cad taken dee joined_group art",
-      "cad revoked group art",
-      "cad freed dee person_removed",
-    ]
+    by_root: List<Text> = ["cad revoked group art", "cad freed dee person_removed"]
+    expect summaries(root) == earlier + by_root
 
-    history = root.get("/history")
-    for at in [9, 10] {
-      expect history.json_at("items.{at}.by")
+    for entry in ["cad freed cy left_group art", "cad taken dee joined_group art"] {
+      expect field_of(root, entry, "by")
         == json.object().put("key", key.text_at("id")).put("label", "nightly").finish()
-      expect history.text_at("items.{at}.plan") == plan.text_at("id")
+      expect field_of(root, entry, "plan") == plan.json_at("id")
     }
 
-    for at in [11, 12] {
-      expect history.json_at("items.{at}.by") == `{"administrator":"root"}`
-      expect history.text_at("items.{at}.plan") == emptying.text_at("id")
+    for entry in by_root {
+      expect field_of(root, entry, "by") == `{"administrator":"root"}`
+      expect field_of(root, entry, "plan") == emptying.json_at("id")
     }
   })
 }
 
 test "the history outlasts the people, groups, keys and administrators that it names" {
   with_server(root => {
-    grant_cad_three_ways(root)
-    swap_bo_for_cy(root)
-    (key, _) = sync_dee_in(root)
+    (key, _) = pass_a_seat_along(root)
+    earlier = summaries(root)
     for path in ["/people/ann", "/groups/art"] { expect root.delete(path).status() == 204 }
     add_people(root, ["ann"])
-    all = summaries(root)
-    expect all[11..] == [
+    expect summaries(root)
+      == earlier + [
+        "cad revoked ann",
+        "cad freed ann person_removed",
+        "cad revoked group art",
+        "cad freed dee group_removed art",
+      ]
+    expect summaries(root, "person=ann") == [
+      "cad taken ann granted art",
+      "cad granted ann",
       "cad revoked ann",
       "cad freed ann person_removed",
-      "cad revoked group art",
-      "cad freed dee group_removed art",
     ]
-    expect summaries(root, "person=ann") == [all[2], all[5], all[11], all[12]]
 
     history = root.get("/history")
     second = add_admin("second")
@@ -213,7 +223,8 @@ test "the history outlasts the people, groups, keys and administrators that it n
     expect remove_admin(second, "root", password_of("second")).status() == 204
     start([])
     expect second.get("/history").body == history.body
-    expect second.get("/history?after={history.text_at("items.14.id")}").body == `{"items":[]}`
+    last_id = field_of(second, "cad freed dee group_removed art", "id")
+    expect second.get("/history?after={last_id}").body == `{"items":[]}`
   })
 }
 
@@ -221,10 +232,12 @@ test "a plan from before the history began can be applied, and comes after the o
   with_upgraded_server(old_school, admin => {
     // The previous version gave this id to this directory's plan, on these rows.
     id = "097075d887cb909b0bcbad4d04999560ec8962b85a4ce728487034fa5c39fed2"
+    opening = summaries(admin)
     expect admin.post("/sync?plan={id}", cy_replaces_bo).status() == 200
-    expect summaries(admin)[5..] == ["cad freed bo left_group art", "cad taken cy joined_group art"]
-    expect time.parse(time_of(admin, 5)) is some(opened)
-      and time.parse(time_of(admin, 6)) is some(synced)
+    expect summaries(admin)
+      == opening + ["cad freed bo left_group art", "cad taken cy joined_group art"]
+    expect time.parse(time_of(admin, "cad taken bo")) is some(opened)
+      and time.parse(time_of(admin, "cad freed bo left_group art")) is some(synced)
       and opened < synced
   })
 }
