@@ -9,6 +9,20 @@ import ./helpers {
 
 with scenarios
 
+// Returns how many wrong passwords are judged in five minutes of trying.
+fn guesses_allowed(guess: fn() -> Reply) -> Int {
+  deadline = Clock.now() + 5m
+  var judged = 0
+  while Clock.now() < deadline {
+    status = guess().status()
+    expect status == 403 or status == 429
+    if status == 403 { judged += 1 }
+    wait(1s)
+  }
+
+  judged
+}
+
 test "administrators are listed in the order that they were added, and only to each other" {
   with_server(root => {
     for name in ["second", "Zoe", "ann@example.org", "bo"] { _ = add_admin(name) }
@@ -94,20 +108,6 @@ test "a name finds an administrator to remove exactly if it does at login" {
       == if is_match { 409 } else { 404 }
     expect remove_admin(root, typed, password).status() == if is_match { 204 } else { 404 }
   })
-}
-
-// Returns how many wrong passwords are judged in five minutes of trying.
-fn guesses_allowed(guess: fn() -> Reply) -> Int {
-  deadline = Clock.now() + 5m
-  var judged = 0
-  while Clock.now() < deadline {
-    status = guess().status()
-    expect status == 403 or status == 429
-    if status == 403 { judged += 1 }
-    wait(1s)
-  }
-
-  judged
 }
 
 test "guesses at a removal's password are slowed as those at a new key's are" {

@@ -12,7 +12,7 @@ import ./helpers {
 
 with scenarios
 
-// ## One change after another
+// ## Acting on both, and comparing them
 
 fn body_of(listing: Listing) -> Text {
   members_of_groups = listing.groups.map(group => {
@@ -122,8 +122,6 @@ fn expect_same_lookups(admin: TestClient, expected: Model) {
   }
 }
 
-type Actions = List<Action> where it.size <= 16
-
 // With people in granted groups and seats scarce from the start, most actions matter.
 fn busy_start() -> List<Action> {
   listing = Listing {
@@ -147,6 +145,15 @@ fn busy_start() -> List<Action> {
   ]
 }
 
+// After `busy_start`, this removes bo and art, adopts cy and math, and moves cy into math.
+fn reorganized() -> Listing {
+  Listing {
+    people: Set.of([Person.ann, :cy]),
+    groups: Set.of([Group.math]),
+    members: Set.of([(Group.math, Person.ann), (:math, :cy)]),
+  }
+}
+
 // Gives the scene a server and a model that have both taken `busy_start`'s actions.
 fn with_busy_server(scene: fn(TestClient, edit Model)) {
   with_server(admin => {
@@ -162,17 +169,9 @@ fn act_on_both(admin: TestClient, edit expected: Model, action: Action) {
   expect status == expected.act(action)
 }
 
-test "the server agrees with the model" (actions: Actions, last: Listing) {
-  set_time_limit(5m)
-  with_busy_server((admin, edit expected) => {
-    for action in actions + [Action.sync(last)] {
-      act_on_both(admin, edit expected, action)
-      expect_same_state(admin, expected)
-    }
+// ## One change after another
 
-    expect_same_lookups(admin, expected)
-  })
-}
+type Actions = List<Action> where it.size <= 16
 
 // `busy_start` uses every name, so a rename only goes through after a removal.
 fn renames_to_freed_names() -> List<(Action, Action)> {
@@ -186,6 +185,18 @@ fn renames_to_freed_names() -> List<(Action, Action)> {
   }
 
   pairs
+}
+
+test "the server agrees with the model" (actions: Actions, last: Listing) {
+  set_time_limit(5m)
+  with_busy_server((admin, edit expected) => {
+    for action in actions + [Action.sync(last)] {
+      act_on_both(admin, edit expected, action)
+      expect_same_state(admin, expected)
+    }
+
+    expect_same_lookups(admin, expected)
+  })
 }
 
 test "the server agrees with the model on a rename to a name that was used before" {
@@ -220,30 +231,7 @@ fn expect_late_sync_like_model(listing: Listing, meanwhile: [Action]) {
   })
 }
 
-// After `busy_start`, this removes bo and art, adopts cy and math, and moves cy into math.
-fn reorganized() -> Listing {
-  Listing {
-    people: Set.of([Person.ann, :cy]),
-    groups: Set.of([Group.math]),
-    members: Set.of([(Group.math, Person.ann), (:math, :cy)]),
-  }
-}
-
-test "after any one change by hand, a plan is applied only if it's still exact" {
-  set_time_limit(5m)
-  actions = model.changes_by_hand()
-  expect_late_sync_like_model(reorganized(), [actions[each(0..actions.size)]])
-}
-
 type FewActions = List<Action> where it.size <= 4
-
-test "after several changes, a plan is applied only if it's still exact" (
-  listing: Listing,
-  meanwhile: FewActions,
-) {
-  set_time_limit(5m)
-  expect_late_sync_like_model(listing, meanwhile)
-}
 
 // Expects the replies and the state to be those of one request coming wholly before the other.
 // Choose an action whose replies tell the two orders apart.
@@ -265,6 +253,20 @@ fn race_sync_against(action: Action, earlier: [Action] = []) {
     expect fits_sync_first or fits_hand_first
     expect_same_state(admin, if fits_sync_first { sync_first } else { hand_first })
   })
+}
+
+test "after any one change by hand, a plan is applied only if it's still exact" {
+  set_time_limit(5m)
+  actions = model.changes_by_hand()
+  expect_late_sync_like_model(reorganized(), [actions[each(0..actions.size)]])
+}
+
+test "after several changes, a plan is applied only if it's still exact" (
+  listing: Listing,
+  meanwhile: FewActions,
+) {
+  set_time_limit(5m)
+  expect_late_sync_like_model(listing, meanwhile)
 }
 
 test "a sync races a change to the members of its groups" {

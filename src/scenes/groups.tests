@@ -6,7 +6,9 @@ import server/scenarios
 import server/test_db
 import ../directory_store
 import ../main { stored_rows, with_server }
-import ./helpers { add_group, add_people, add_product, grant, holders, join, listed, set_up_school }
+import ./helpers {
+  add_group, add_people, add_product, grant, holders, join, listed, members_of, set_up_school,
+}
 
 with scenarios
 
@@ -71,7 +73,7 @@ test "joining a group is refused whole if one of its products is full" {
 
     expect join(admin, "art", "bo").text_at("error")
       == "That would leave paint with 2 assigned and 1 purchased."
-    expect listed(admin, "/groups/art/members", "name") == ["ann"]
+    expect members_of(admin, "art") == ["ann"]
     expect holders(admin, "cad") == ["ann"] and holders(admin, "paint") == ["ann"]
   })
 }

@@ -94,6 +94,10 @@ pub fn holders(admin: TestClient, product: Str) -> List<Text> {
   listed(admin, "/products/{product}/seats", "person")
 }
 
+pub fn members_of(admin: TestClient, group: Str) -> List<Text> {
+  listed(admin, "/groups/{group}/members", "name")
+}
+
 // ## Syncs
 
 pub data SentDirectory is Json { people: List<Text>, groups: Map<Text, List<Text>> }

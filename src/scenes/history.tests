@@ -16,23 +16,6 @@ import ./helpers {
 
 with scenarios
 
-test "what an older version left is entered once, as one change" {
-  with_upgraded_server(old_school, admin => {
-    opening = admin.get("/history")
-    shared = `"at":"` + opening.text_at("items.0.at") + `","by":{"opening":true},"product":"cad"`
-    expect opening.body.replace(shared, "…")
-      == `{"items":[`
-        + `{"id":1,…,"event":"bought","seats":4},`
-        + `{"id":2,…,"event":"granted","group":"art"},`
-        + `{"id":3,…,"event":"granted","person":"ann"},`
-        + `{"id":4,…,"event":"taken","person":"ann","why":[]},`
-        + `{"id":5,…,"event":"taken","person":"bo","why":[]}]}`
-
-    start([])
-    expect admin.get("/history").body == opening.body
-  })
-}
-
 // Here art has a grant and nothing bought, mail has had all of its seats retired, and a product and
 // a person have names that sort differently in most languages' collations.
 const old_firm: Sql = """
@@ -57,6 +40,35 @@ fn paged_summaries(admin: TestClient, query: Str, limit: Int) -> List<Text> {
     after = page.at("next").opt_text() else return all
     expect items.size == limit
   }
+}
+
+// Asks for the entries after the last of `seen`, and returns all that it has seen by the end.
+fn followed(admin: TestClient, take seen: List<(Text, Text)>, rounds: Int) -> List<(Text, Text)> {
+  for _ in 0..rounds {
+    page = admin.get("/history?after={seen.last()?.0 else ""}")
+    for at in 0..page.int_at("items.size") {
+      seen.push((page.text_at("items.{at}.id"), page.json_at("items.{at}")))
+    }
+  }
+
+  seen
+}
+
+test "what an older version left is entered once, as one change" {
+  with_upgraded_server(old_school, admin => {
+    opening = admin.get("/history")
+    shared = `"at":"` + opening.text_at("items.0.at") + `","by":{"opening":true},"product":"cad"`
+    expect opening.body.replace(shared, "…")
+      == `{"items":[`
+        + `{"id":1,…,"event":"bought","seats":4},`
+        + `{"id":2,…,"event":"granted","group":"art"},`
+        + `{"id":3,…,"event":"granted","person":"ann"},`
+        + `{"id":4,…,"event":"taken","person":"ann","why":[]},`
+        + `{"id":5,…,"event":"taken","person":"bo","why":[]}]}`
+
+    start([])
+    expect admin.get("/history").body == opening.body
+  })
 }
 
 test "the history is paged and narrowed, from any entry" {
@@ -240,18 +252,6 @@ test "a plan from before the history began can be applied, and comes after the o
       and time.parse(time_of(admin, "cad freed bo left_group art")) is some(synced)
       and opened < synced
   })
-}
-
-// Asks for the entries after the last of `seen`, and returns all that it has seen by the end.
-fn followed(admin: TestClient, take seen: List<(Text, Text)>, rounds: Int) -> List<(Text, Text)> {
-  for _ in 0..rounds {
-    page = admin.get("/history?after={seen.last()?.0 else ""}")
-    for at in 0..page.int_at("items.size") {
-      seen.push((page.text_at("items.{at}.id"), page.json_at("items.{at}")))
-    }
-  }
-
-  seen
 }
 
 test "a reader who follows the history gets each entry once, however changes overlap" {

@@ -46,6 +46,58 @@ fn lock_person(name: Str, lasting: Duration) {
   }
 }
 
+type Ending = revocation | logout | new_password | removal
+
+// Returns a second administrator, and a caller whose access this would end.
+fn parties_to(ending: Ending, root: TestClient) -> (TestClient, TestClient) {
+  second = add_admin("second")
+  (second, if ending is :revocation { script_with(add_key(root)) } else { root })
+}
+
+fn end_access(ending: Ending, caller: TestClient, second: TestClient) -> Reply {
+  (own, other) = (caller.with_timeout(30m), second.with_timeout(30m))
+  match ending {
+    :revocation => other.delete("/keys/{listed(other, "/keys", "id")[0]}")
+    :logout => own.post("/logout", "")
+    :new_password => change_password(own, "a newer secret")
+    :removal => remove_admin(other, "root", password_of("second"))
+  }
+}
+
+// Expects a login and reads of each kind to be answered at once.
+fn expect_prompt_service(name: Str = "root", typed: Str = password) {
+  began = Clock.monotonic()
+  reader = as_user("reader").with_login(log_in(typed, name))
+  for path in ["/groups", "/history", "/people/ann"] { expect reader.get(path).status() == 200 }
+  expect Clock.monotonic() - began < 2s
+}
+
+// The kinds of change by hand. None of these alters the plan to replace bo with cy.
+type Unrelated =
+  | purchase
+  | retirement
+  | grant
+  | group_grant
+  | joining
+  | newcomer
+  | renaming
+  | leaver
+
+// Makes a change of this kind. Each `number` has a person and a group of its own.
+fn change_unrelated(kind: Unrelated, admin: TestClient, number: Int) -> Reply {
+  temp = "temp{number}"
+  match kind {
+    :purchase => buy(admin, "paint", 1)
+    :retirement => retire(admin, "paint", 1)
+    :grant => admin.put("/products/paint/people/{temp}", "")
+    :group_grant => grant(admin, "paint", temp)
+    :joining => join(admin, "club", temp)
+    :newcomer => add(admin, "/people", "new{number}")
+    :renaming => rename(admin, "/people/{temp}", "new{number}")
+    :leaver => admin.delete("/people/{temp}")
+  }
+}
+
 test "a key is revoked during its own long sync, and saves nothing afterward" {
   with_server(admin => {
     set_up_school(admin)
@@ -71,24 +123,6 @@ test "an administrator changes their password during their own long sync" {
   })
 }
 
-type Ending = revocation | logout | new_password | removal
-
-// Returns a second administrator, and a caller whose access this would end.
-fn parties_to(ending: Ending, root: TestClient) -> (TestClient, TestClient) {
-  second = add_admin("second")
-  (second, if ending is :revocation { script_with(add_key(root)) } else { root })
-}
-
-fn end_access(ending: Ending, caller: TestClient, second: TestClient) -> Reply {
-  (own, other) = (caller.with_timeout(30m), second.with_timeout(30m))
-  match ending {
-    :revocation => other.delete("/keys/{listed(other, "/keys", "id")[0]}")
-    :logout => own.post("/logout", "")
-    :new_password => change_password(own, "a newer secret")
-    :removal => remove_admin(other, "root", password_of("second"))
-  }
-}
-
 test "whatever ends a caller's access outwaits their longest sync, and then they save nothing" {
   set_time_limit(5m)
   ending = each(Ending.all)
@@ -105,14 +139,6 @@ test "whatever ends a caller's access outwaits their longest sync, and then they
     expect apply(caller, second.post("/reconcile", directory), directory).status() == 401
     expect stored_rows() == rows
   })
-}
-
-// Expects a login and reads of each kind to be answered at once.
-fn expect_prompt_service(name: Str = "root", typed: Str = password) {
-  began = Clock.monotonic()
-  reader = as_user("reader").with_login(log_in(typed, name))
-  for path in ["/groups", "/history", "/people/ann"] { expect reader.get(path).status() == 200 }
-  expect Clock.monotonic() - began < 2s
 }
 
 test "others can sign in, however often someone asks to end a syncing caller's access" {
@@ -132,31 +158,6 @@ test "others can sign in, however often someone asks to end a syncing caller's a
     expect statuses.all(status => status < 500)
     expect caller.post("/reconcile", cy_replaces_bo).status() == 401
   })
-}
-
-// Makes the change of that kind which has this number. None alters the plan to replace bo with cy.
-type Unrelated =
-  | purchase
-  | retirement
-  | grant
-  | group_grant
-  | joining
-  | newcomer
-  | renaming
-  | leaver
-
-fn change_unrelated(kind: Unrelated, admin: TestClient, number: Int) -> Reply {
-  temp = "temp{number}"
-  match kind {
-    :purchase => buy(admin, "paint", 1)
-    :retirement => retire(admin, "paint", 1)
-    :grant => admin.put("/products/paint/people/{temp}", "")
-    :group_grant => grant(admin, "paint", temp)
-    :joining => join(admin, "club", temp)
-    :newcomer => add(admin, "/people", "new{number}")
-    :renaming => rename(admin, "/people/{temp}", "new{number}")
-    :leaver => admin.delete("/people/{temp}")
-  }
 }
 
 test "a sync goes through, however often a change that leaves its plan as it was is made" {

@@ -10,6 +10,8 @@ import ./helpers {
 
 with scenarios
 
+const far_future: Str = "2099-01-01T00:00:00Z"
+
 test "a person's page has their groups and seats, each since it was last taken" {
   with_server(root => {
     grant_cad_three_ways(root)
@@ -39,8 +41,6 @@ test "a person's page has their groups and seats, each since it was last taken" 
     expect root.get("/people/nobody").status() == 404
   })
 }
-
-const far_future: Str = "2099-01-01T00:00:00Z"
 
 test "the holders at a moment include a change made exactly then" {
   with_server(root => {

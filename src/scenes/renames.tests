@@ -3,14 +3,23 @@ import server/scenarios { TestClient, anonymous, becomes_true }
 import ../main { stored_rows, with_server }
 import ./helpers {
   Firm, FullProduct, add_group, add_key, add_people, add_product, apply, buy, grant_cad_three_ways,
-  held_back, holders, holders_at, join, just_before, listed, rename, retire, run_sync, script_with,
-  set_up_school, summaries, time_of, usage, with_firm,
+  held_back, holders, holders_at, join, just_before, listed, members_of, rename, retire, run_sync,
+  script_with, set_up_school, summaries, time_of, usage, with_firm,
 }
 
 with scenarios
 
-fn members(admin: TestClient, group: Str) -> List<Text> {
-  listed(admin, "/groups/{group}/members", "name")
+const old_names: Str = `{"people":["cy","dee"],"groups":{"ops":["cy","dee"]}}`
+const new_names: Str = `{"people":["cyd","dee"],"groups":{"platform":["cyd","dee"]}}`
+
+fn firm_with_old_names(has_grants: Bool) -> Firm {
+  cad = FullProduct { name: "cad", seats: 2, grantees: ["groups/ops", "people/cy"] }
+  Firm { directory: old_names, products: if has_grants { [cad] } else { [] } }
+}
+
+fn give_new_names(root: TestClient) {
+  expect rename(root, "/people/cy", "cyd").status() == 204
+  expect rename(root, "/groups/ops", "platform").status() == 204
 }
 
 test "a person and a group go by their new names, and the old ones start again with nothing" {
@@ -22,19 +31,20 @@ test "a person and a group go by their new names, and the old ones start again w
     expect rename(root, "/people/ann", "ann.lee").status() == 204
     expect root.get("/people/ann.lee").body
       == `{"name":"ann.lee","source":"manual","groups":["art","it"],"seats":[]}`
-    expect root.get("/people/ann").status() == 404 and members(root, "art") == ["ann.lee", "bo"]
+    expect root.get("/people/ann").status() == 404 and members_of(root, "art") == ["ann.lee", "bo"]
 
     expect rename(root, "/groups/art", "design").status() == 204
     expect listed(root, "/groups", "name") == ["design", "it"]
-    expect members(root, "design") == ["ann.lee", "bo"]
+    expect members_of(root, "design") == ["ann.lee", "bo"]
     add_people(root, ["ann"])
     add_group(root, "art", [])
-    expect root.get("/people/ann").json_at("groups") == "[]" and members(root, "art").is_empty()
+    expect root.get("/people/ann").json_at("groups") == "[]" and members_of(root, "art").is_empty()
 
     // A person and a group may share a name.
     expect rename(root, "/people/bo", "design").status() == 204
     expect rename(root, "/groups/it", "ann").status() == 204
-    expect members(root, "design") == ["ann.lee", "design"] and members(root, "ann") == ["ann.lee"]
+    expect members_of(root, "design") == ["ann.lee", "design"]
+      and members_of(root, "ann") == ["ann.lee"]
     expect summaries(root) == []
   })
 }
@@ -98,13 +108,13 @@ test "a renamed group keeps its members and grants, and a namesake doesn't inher
 
     expect rename(root, "/groups/art", "design").status() == 204
     expect listed(root, "/groups", "name") == ["design", "it"]
-    expect members(root, "design") == ["ann", "bo"]
+    expect members_of(root, "design") == ["ann", "bo"]
     expect root.get("/groups/art/members").status() == 404
     expect root.get("/people/ann").body == ann.replace(`"art"`, `"design"`)
     expect summaries(root) == earlier + ["cad revoked group art", "cad granted group design"]
 
     add_group(root, "art", [])
-    expect members(root, "art").is_empty() and join(root, "art", "cy").status() == 204
+    expect members_of(root, "art").is_empty() and join(root, "art", "cy").status() == 204
     expect holders(root, "cad") == ["ann", "bo"]
   })
 }
@@ -135,19 +145,6 @@ test "a rename that's refused, or is to the same name, changes nothing" {
     expect rename(root, path, name).status() == 204
     expect stored_rows() == before
   })
-}
-
-const old_names: Str = `{"people":["cy","dee"],"groups":{"ops":["cy","dee"]}}`
-const new_names: Str = `{"people":["cyd","dee"],"groups":{"platform":["cyd","dee"]}}`
-
-fn firm_with_old_names(has_grants: Bool) -> Firm {
-  cad = FullProduct { name: "cad", seats: 2, grantees: ["groups/ops", "people/cy"] }
-  Firm { directory: old_names, products: if has_grants { [cad] } else { [] } }
-}
-
-fn give_new_names(root: TestClient) {
-  expect rename(root, "/people/cy", "cyd").status() == 204
-  expect rename(root, "/groups/ops", "platform").status() == 204
 }
 
 test "after a rename, an export with the new names finds nothing to change" {
@@ -189,7 +186,7 @@ test "a plan from before a rename is stale if it has the old name" {
     expect rename(root, "/people/dee", "di").status() == 204
     stale = apply(script, plan, dee_leaves)
     expect stale.status() == 409 and stale.text_at("code") == "stale_plan"
-    expect members(root, "platform") == ["cyd", "di"]
+    expect members_of(root, "platform") == ["cyd", "di"]
   })
 }
 

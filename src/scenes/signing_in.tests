@@ -4,8 +4,8 @@ import server/scenarios { anonymous, as_user }
 import server/two_worlds
 import ../main { with_server }
 import ./helpers {
-  add_group, add_key, add_people, add_product, change_password, cy_replaces_bo, grant, holders,
-  listed, log_in, password, run_sync, script_with, set_up_school,
+  add_group, add_key, add_people, add_product, change_password, cy_replaces_bo, empty_export, grant,
+  holders, listed, log_in, password, run_sync, script_with, set_up_school,
 }
 
 with scenarios
@@ -56,7 +56,7 @@ test "a key is refused by every route but the sync's" {
       expect grant(admin, name, name).status() == 204
       expect admin.put("/products/{name}/people/{name}", "").status() == 204
       script = script_with(add_key(admin))
-      _ = run_sync(script, `{"people":[],"groups":{}}`)
+      _ = run_sync(script, empty_export)
       Customer {
         people: [admin, script],
         refused: [(script, "/* except /reconcile /sync /login /healthz")],

@@ -3,8 +3,8 @@ import json
 import server/scenarios { becomes_true }
 import ../main { stored_rows, with_server }
 import ./helpers {
-  SentDirectory, add_group, add_people, add_product, apply, buy, cy_replaces_bo, export_of, grant,
-  holders, listed, run_sync, set_up_school, staff,
+  SentDirectory, add_group, add_people, add_product, apply, buy, cy_replaces_bo, empty_export,
+  export_of, grant, holders, listed, members_of, run_sync, set_up_school, staff,
 }
 
 with scenarios
@@ -84,7 +84,7 @@ test "a sync leaves what was added by hand, apart from a leaver's place in it" {
     expect grant(admin, "paint", "launch").status() == 204
 
     _ = run_sync(admin, cy_replaces_bo)
-    expect listed(admin, "/groups/launch/members", "name") == ["temp"]
+    expect members_of(admin, "launch") == ["temp"]
     expect holders(admin, "paint") == ["temp"]
     expect listed(admin, "/people", "source") == ["sync", "sync", "manual"]
   })
@@ -114,7 +114,7 @@ test "names that mean something to SQL are synced like any other" {
 
     _ = run_sync(admin, `{"people":["null","o'neil"],"groups":{"null":["null","o'neil"]}}`)
     expect holders(admin, "null") == ["null", "o'neil"]
-    _ = run_sync(admin, `{"people":[],"groups":{}}`)
+    _ = run_sync(admin, empty_export)
     expect holders(admin, "null").is_empty() and listed(admin, "/people", "name").is_empty()
   })
 }
@@ -139,7 +139,7 @@ test "a sync is refused if it would do anything that its plan didn't list" {
     set_up_school(admin)
     plan = admin.post("/reconcile", cy_replaces_bo)
     expect admin.post("/sync", cy_replaces_bo).status() == 400
-    expect apply(admin, plan, `{"people":[],"groups":{}}`).text_at("code") == "stale_plan"
+    expect apply(admin, plan, empty_export).text_at("code") == "stale_plan"
 
     add_product(admin, "paint", 2)
     expect grant(admin, "paint", "art").status() == 204
@@ -195,7 +195,7 @@ test "a sync is saved whole or not at all, whatever fails" {
 
     people = listed(admin, "/people", "name")
     expect people == ["ann", "cy"] or (people == ["ann", "bo"] and applied.end is not :status(200))
-    expect listed(admin, "/groups/art/members", "name") == people
+    expect members_of(admin, "art") == people
     expect holders(admin, "cad") == people
   })
 }
