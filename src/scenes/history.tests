@@ -110,6 +110,18 @@ test "the history is paged and narrowed, from any entry" {
   })
 }
 
+test "a + in a name has to be escaped to narrow the history" {
+  with_server(admin => {
+    add_people(admin, ["a+b@x.org"])
+    add_product(admin, "cad", 1)
+    expect admin.put("/products/cad/people/a+b@x.org", "").status() == 204
+
+    expect listed(admin, "/history?person=a%2Bb@x.org", "event") == ["granted", "taken"]
+    unescaped = admin.get("/history?person=a+b@x.org")
+    expect unescaped.status() == 200 and unescaped.json_at("items") == "[]"
+  })
+}
+
 test "the history has each purchase, grant and seat, with who changed it and why" {
   with_server(root => {
     expect root.get("/history").body == `{"items":[]}`

@@ -158,6 +158,51 @@ test "a key may free nine seats of a small product, but not ten, even if it take
   })
 }
 
+test "a plan is judged by the seats that are assigned when it's applied" {
+  mail = FullProduct { name: "mail", seats: 100, grantees: ["groups/staff", "people/p100"] }
+  with_firm(Firm { directory: export_with_staff_up_to(99), products: [mail] }, (admin, script) => {
+    fifty_leave = export_with_staff_up_to(49)
+    plan = script.post("/reconcile", fifty_leave)
+    expect plan.int_at("products.0.freed.size") == 50
+    expect plan.json_at("needs_administrator") == "[]"
+
+    // These are the same changes, and so have the same id, but now free 50 of 99.
+    expect admin.delete("/products/mail/people/p100").status() == 204
+    _ = held_back(script, plan, fifty_leave)
+    expect admin.get("/products/mail").int_at("assigned") == 99
+
+    applied = apply(admin, plan, fifty_leave)
+    expect applied.status() == 200
+    expect applied.json_at("needs_administrator") == `["many_seats_freed"]`
+    expect admin.get("/products/mail").int_at("assigned") == 49
+  })
+}
+
+// This and the next show that the limits guard against a bad export, and not a thief (README.md).
+test "a key can free all of a product's seats, half at a time" {
+  with_firm(firm_of_100(), (admin, script) => {
+    for left in [50, 25, 13, 4, 0] {
+      _ = run_sync(script, export_with_staff_up_to(left))
+      expect admin.get("/products/mail").int_at("assigned") == left
+    }
+  })
+}
+
+test "a key can remove everyone, once it has added ten times as many" {
+  real = staff(1, 100)
+  made_up = List.filled_by(1000, at => "q{at + 1}")
+  with_server(admin => {
+    script = script_with(add_key(admin))
+    for people in [real, real + made_up, made_up] {
+      _ = run_sync(script, json.encode(SentDirectory { people, groups: Map() }))
+    }
+
+    page = json.parse(admin.get("/people?limit=1000").body)
+    names = page.at("items").items().map(person => Text(person.at("name").text()))
+    expect names.sorted() == made_up.sorted() and page.at("next").opt_text() is none
+  })
+}
+
 test "a key's sync never revokes a grant that's made as it removes the group" {
   with_server(admin => {
     script = script_with(add_key(admin))

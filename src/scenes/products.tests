@@ -44,6 +44,17 @@ test "a retry doesn't buy twice, even if a reply is lost" {
   })
 }
 
+test "an idempotency key can't be used again for a different purchase" {
+  with_server(admin => {
+    add_product(admin, "cad", 1)
+    ordering = admin.with_header("idempotency-key", "order-7")
+    expect buy(ordering, "cad", 10).status() == 204
+    reused = buy(ordering, "cad", 20)
+    expect reused.status() == 409 and reused.text_at("code") == "key_reused"
+    expect admin.get("/products/cad").int_at("purchased") == 11
+  })
+}
+
 // ## Direct grants
 
 test "a direct grant takes one seat, while there's one to take" {

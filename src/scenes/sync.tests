@@ -3,8 +3,9 @@ import json
 import server/scenarios { becomes_true }
 import ../main { stored_rows, with_server }
 import ./helpers {
-  SentDirectory, add_group, add_people, add_product, apply, buy, cy_replaces_bo, empty_export,
-  export_of, grant, holders, listed, members_of, run_sync, set_up_school, staff,
+  SentDirectory, add_group, add_key, add_people, add_product, apply, buy, cy_replaces_bo,
+  empty_export, export_of, grant, holders, listed, members_of, run_sync, script_with, set_up_school,
+  staff,
 }
 
 with scenarios
@@ -131,6 +132,48 @@ test "a sync that's short of seats is refused whole, and goes through once they'
     expect buy(admin, "cad", 1).status() == 204
     expect apply(admin, plan, directory).status() == 200
     expect holders(admin, "cad") == ["ann", "cy", "di"]
+  })
+}
+
+test "shortages are in the order of their products' names, and a refusal gives the first" {
+  with_server(admin => {
+    add_group(admin, "art", [])
+    for (product, seats) in [("paint", 1), ("cad", 2)] {
+      add_product(admin, product, seats)
+      expect grant(admin, product, "art").status() == 204
+    }
+
+    directory = `{"people":["ann","bo","cy"],"groups":{"art":["ann","bo","cy"]}}`
+    plan = admin.post("/reconcile", directory)
+    expect plan.json_at("shortages")
+      == `[{"product":"cad","needed":3,"purchased":2},{"product":"paint","needed":3,"purchased":1}]`
+
+    refused = apply(admin, plan, directory)
+    expect refused.status() == 409 and refused.text_at("code") == "not_enough_seats"
+    expect refused.text_at("error") == "That would leave cad with 3 assigned and 2 purchased."
+    expect listed(admin, "/people", "name").is_empty()
+  })
+}
+
+test "a plan can be applied a second time, once its changes have been undone" {
+  with_server(admin => {
+    script = script_with(add_key(admin))
+    _ = run_sync(script, `{"people":["ann"],"groups":{"art":[]}}`)
+    add_product(admin, "cad", 1)
+    expect grant(admin, "cad", "art").status() == 204
+
+    ann_joins = `{"people":["ann"],"groups":{"art":["ann"]}}`
+    plan = run_sync(script, ann_joins)
+    repeat = apply(script, plan, ann_joins)
+    expect repeat.status() == 409 and repeat.text_at("code") == "stale_plan"
+    expect admin.delete("/groups/art/members/ann").status() == 204
+    expect apply(script, plan, ann_joins).status() == 200
+
+    expect listed(admin, "/history?person=ann", "event") == ["taken", "freed", "taken"]
+    entries = admin.get("/history?person=ann")
+    for at in [0, 2] {
+      expect entries.text_at("items.{at}.plan") == plan.text_at("id")
+    }
   })
 }
 
