@@ -10,7 +10,8 @@ import time
 
 sys.dont_write_bytecode = True
 sys.path.append(os.path.join(os.path.dirname(__file__), "..", "test"))
-from service import server, sql
+from postgres import drop_everything, sql, stop_autovacuum
+from service import server
 
 ANALYZE = "analyze person, staff_group, membership, product, purchase, group_grant, seat"
 
@@ -67,9 +68,9 @@ def after_a_pilot(admin, is_twin):
 
 def seconds_for(case, is_twin):
     """Starts on empty data, and times the sync of the directory that `case` returns."""
-    sql("drop schema public cascade; create schema public")
+    drop_everything()
     with server(int(os.environ["PORT"])) as admin:
-        sql("alter table membership set (autovacuum_enabled = off)")  # so that each run is the same
+        stop_autovacuum(["membership"])  # so that each run is the same
         last = case(admin, is_twin)
         plan = admin.ok("POST", "/reconcile", last)
         began = time.monotonic()

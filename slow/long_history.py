@@ -11,7 +11,8 @@ from concurrent.futures import ThreadPoolExecutor
 
 sys.dont_write_bytecode = True
 sys.path.append(os.path.join(os.path.dirname(__file__), "..", "test"))
-from service import follower, server, sql
+from postgres import wait_for_locks
+from service import follower, server
 
 port = int(os.environ["PORT"])
 people = [f"person.{number}@ict.example.org" for number in range(140_000)]
@@ -25,12 +26,6 @@ def timed(admin, method, path, body=None):
     seconds = time.monotonic() - began
     print(f"{seconds:7.3f} s  {method} {path}", flush=True)
     return seconds
-
-
-def wait_for_insert(table):
-    is_written = f"relation = '{table}'::regclass and mode = 'RowExclusiveLock'"
-    while sql(f"select count(*) from pg_locks where {is_written}") == "0":
-        time.sleep(0.1)
 
 
 with server(port) as first, server(port + 1) as second, ThreadPoolExecutor(10) as pool:
@@ -55,7 +50,7 @@ with server(port) as first, server(port + 1) as second, ThreadPoolExecutor(10) a
 
         buy_three()
         for table in ["seat", "history_entry"]:
-            wait_for_insert(table)
+            wait_for_locks(f"relation = '{table}'::regclass and mode = 'RowExclusiveLock'")
             buy_three()
         sync.result()
 

@@ -1,26 +1,18 @@
 #!/usr/bin/env python3
 """Buys seats during one sync until Postgres has no room for more read locks (README.md)."""
 import os
-import shutil
-import subprocess
 import sys
-import time
 from concurrent.futures import ThreadPoolExecutor
 
 sys.dont_write_bytecode = True
-from service import server, sql
+from postgres import locked, skip, skip_without_psql, sql, wait_for_locks
+from service import server
 
 TOOLS = 6
 
-if not shutil.which("psql") or sql("show max_pred_locks_per_transaction") != "64":
-    with open(os.environ["SKIP_FILE"], "w") as reason:
-        reason.write("this needs psql, and Postgres's default room for locks")
-    sys.exit()
-
-
-def wait_for_lock(condition):
-    while sql(f"select count(*) from pg_locks where {condition}") == "0":
-        time.sleep(0.02)
+skip_without_psql()
+if sql("show max_pred_locks_per_transaction") != "64":
+    skip("this needs Postgres's default room for locks")
 
 
 def buy(admin, number):
@@ -45,12 +37,9 @@ with server(int(os.environ["PORT"])) as admin, ThreadPoolExecutor(1) as pool:
     plan = admin.ok("POST", "/reconcile", directory)
 
     # The sync lasts as long as this lock does, which a purchase doesn't need.
-    holder = subprocess.Popen(["psql", "-Xq", os.environ["DATABASE_URL"]], stdin=subprocess.PIPE, bufsize=0)
-    try:
-        holder.stdin.write(b"begin; lock table person in share mode;\n")
-        wait_for_lock("relation = 'person'::regclass and mode = 'ShareLock'")
+    with locked("lock table person in share mode"):
         sync = pool.submit(admin.call, "POST", f"/sync?plan={plan['id']}", directory)
-        wait_for_lock("not granted")
+        wait_for_locks("not granted")
 
         made = 0
         while (status := buy(admin, made)) == 204 and made < 2 * fewest:
@@ -59,8 +48,6 @@ with server(int(os.environ["PORT"])) as admin, ThreadPoolExecutor(1) as pool:
 
         # The one that was refused left nothing, and reading still works.
         assert bought(admin) == list(range(1, made + 1))
-    finally:
-        holder.communicate()
 
     # The sync needs a few more locks of its own, so it depends on how many the last purchase left.
     outcome = sync.result()[0], [person["name"] for person in admin.pages("/people")]

@@ -3,24 +3,20 @@
 import contextlib
 import itertools
 import os
-import shutil
 import sys
 import time
 from concurrent.futures import ThreadPoolExecutor, wait
 from datetime import datetime
 
 sys.dont_write_bytecode = True
-from service import follower, server, sql
+from postgres import skip_without_psql, sql
+from service import follower, server
 
 STAFF = 10_000
 BUYERS = 6
 PURCHASES = 200  # by each of them
 
-if not shutil.which("psql"):
-    with open(os.environ["SKIP_FILE"], "w") as reason:
-        reason.write("psql isn't on the PATH")
-    sys.exit()
-
+skip_without_psql()
 port = int(os.environ["PORT"])
 people = sorted(f"person{number}" for number in range(STAFF))
 office = [f"clerk{number}" for number in range(1000)]

@@ -5,12 +5,12 @@ Its statistics then say that any group or product has most of the rows, so it ma
 for each of them. A count shows that at a size where a timing wouldn't.
 """
 import os
-import shutil
 import sys
 import time
 
 sys.dont_write_bytecode = True
-from service import server, sql
+from postgres import analyze_tables, empty_tables, keep_every_plan, skip_without_psql, sql, stop_autovacuum
+from service import server
 
 STAFF = 4000
 SMALL = 300  # how many small groups there are, and how many small products
@@ -18,7 +18,6 @@ MOST_READS_PER_ROW = 20
 
 # Only the large tables' reads count, since scanning one of a page or two is as quick as an index.
 LARGE_TABLES = ["person", "membership", "person_grant", "seat"]
-TABLES = LARGE_TABLES + ["staff_group", "product", "purchase", "group_grant"]
 
 
 def rows_read():
@@ -63,18 +62,17 @@ def reads_of(act):
 
 def excess_reads(class_size, are_statistics_current, only=None):
     """Returns the reads per stored row of each request that makes too many."""
-    sql(f"truncate {', '.join(TABLES)}")
-    analyze = f"analyze {', '.join(TABLES)}"
+    empty_tables()
     with server(port) as admin:
         admin.sync(directory(0, 0))
         admin.add_product("mail", STAFF + 1)
         admin.ok("PUT", "/products/mail/groups/staff")
         sql("insert into person_grant select product, person from seat")  # quicker than the route
-        sql(analyze)
+        analyze_tables()
         admin.sync(directory(SMALL, class_size))
         add_tools(admin)
     if are_statistics_current:
-        sql(analyze)
+        analyze_tables()
 
     def call(method, path):
         return lambda admin: admin.ok(method, path)
@@ -101,16 +99,11 @@ def excess_reads(class_size, are_statistics_current, only=None):
     return {name: count for name, count in reads.items() if count > MOST_READS_PER_ROW}
 
 
-if not shutil.which("psql"):
-    with open(os.environ["SKIP_FILE"], "w") as reason:
-        reason.write("psql isn't on the PATH")
-    sys.exit()
-
+skip_without_psql()
 port = int(os.environ["PORT"])
 os.environ["SQL_POOL"] = "3"  # Changes by hand then share one connection, and so its plans.
 with server(port):  # This makes the tables.
-    for table in TABLES:
-        sql(f"alter table {table} set (autovacuum_enabled = off)")
+    stop_autovacuum()
 
 excess = {
     "empty classes": excess_reads(class_size=0, are_statistics_current=True),
@@ -118,7 +111,7 @@ excess = {
 }
 
 # A sync has connections of its own, which `use_the_largest` can't reach, so this keeps their plans.
-sql(f"alter database \"{sql('select current_database()')}\" set plan_cache_mode = force_generic_plan")
+keep_every_plan()
 syncs = ["sync nothing", "sync every class", "remove every class"]
 excess["every plan kept"] = excess_reads(class_size=2, are_statistics_current=False, only=syncs)
 assert not any(excess.values()), excess

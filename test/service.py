@@ -12,11 +12,6 @@ from concurrent.futures import ThreadPoolExecutor
 PASSWORD = "a password for scripts"
 
 
-def sql(statement):
-    command = ["psql", "-XAtq", os.environ["DATABASE_URL"], "-c", statement]
-    return subprocess.run(command, check=True, stdout=subprocess.PIPE, text=True).stdout.strip()
-
-
 class Client:
     def __init__(self, port, token=None, pid=None):
         self.port, self.token, self.pid = port, token, pid

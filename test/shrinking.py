@@ -6,16 +6,15 @@ out of date. So this makes it keep every plan, and tries statistics of each kind
 each row with each name reads no more rows than a good one, so lopsided.py wouldn't see it.
 """
 import os
-import shutil
 import sys
 import time
 
 sys.dont_write_bytecode = True
-from service import server, sql
+from postgres import analyze_tables, empty_tables, keep_every_plan, skip_without_psql, sql, stop_autovacuum
+from service import server
 
 STAFF = 40_000
 MOST_TIMES_SLOWER = 2
-TABLES = ["person", "staff_group", "membership", "product", "purchase", "person_grant", "group_grant", "seat"]
 
 
 def directory(size, team_size):
@@ -40,28 +39,23 @@ def grant_mail_to_first(count):
 
 def slowdown(team_size, analyzed_at):
     """Returns how many times longer it takes to remove half of the staff than to add them all."""
-    sql(f"truncate {', '.join(TABLES)}")
+    empty_tables()
     with server(port) as admin:
         admin.add_product("mail", STAFF)
         for size in [10, STAFF]:
             growing = seconds_to_sync(admin, directory(size, team_size))
             grant_mail_to_first(size // 2)
             if size == analyzed_at:
-                sql(f"analyze {', '.join(TABLES)}")
+                analyze_tables()
                 admin.sync(directory(size - 1, team_size))
         return seconds_to_sync(admin, directory(STAFF // 2, team_size)) / growing
 
 
-if not shutil.which("psql"):
-    with open(os.environ["SKIP_FILE"], "w") as reason:
-        reason.write("psql isn't on the PATH")
-    sys.exit()
-
+skip_without_psql()
 port = int(os.environ["PORT"])
-sql(f"alter database \"{sql('select current_database()')}\" set plan_cache_mode = force_generic_plan")
+keep_every_plan()
 with server(port):  # This makes the tables.
-    for table in TABLES:
-        sql(f"alter table {table} set (autovacuum_enabled = off)")
+    stop_autovacuum()
 
 slowdowns = {
     "never analyzed": slowdown(team_size=100, analyzed_at=None),

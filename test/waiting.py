@@ -1,18 +1,17 @@
 #!/usr/bin/env python3
 """Stalls a sync, and checks who waits for it and who doesn't.
 
-Postgres's lock timeouts don't follow the simulated clock, so src/main.tests can't see these.
+Postgres's lock timeouts don't follow the simulated clock, so the scenes in src/scenes/ can't see these.
 """
 import contextlib
 import os
-import shutil
-import subprocess
 import sys
 import time
 from concurrent.futures import ThreadPoolExecutor, as_completed, wait
 
 sys.dont_write_bytecode = True
-from service import PASSWORD, Client, server, sql
+from postgres import count_locks, drop_everything, locked, skip_without_psql, sql, wait_for_locks
+from service import PASSWORD, Client, server
 
 MOST_WAITING = 100  # on each copy (README.md)
 PROMPT = 10  # seconds. A stall outlasts any limit, so this one can allow for a slow machine.
@@ -22,35 +21,13 @@ OLD = {"people": ["ann", "bo"], "groups": {"art": ["ann", "bo"]}}
 NEW = {"people": ["ann", "cy", "di"], "groups": {"art": ["ann", "cy", "di"], "math": []}}
 
 
-def blocked(condition="true"):
-    return int(sql(f"""select count(*) from pg_stat_activity
-        where datname = current_database() and wait_event_type = 'Lock' and {condition}"""))
-
-
-def wait_for_blocked(count):
-    while blocked() < count:
-        time.sleep(0.02)
-
-
 def wait_until_settled():
     """Waits until the changes have stopped trying, and only the sync is waiting for a row."""
     deadline, quiet = time.monotonic() + 60, 0
     while quiet < 20:
         assert time.monotonic() < deadline
-        quiet = quiet + 1 if blocked("wait_event <> 'advisory'") == 1 else 0
+        quiet = quiet + 1 if count_locks("not granted and locktype <> 'advisory'") == 1 else 0
         time.sleep(0.05)
-
-
-@contextlib.contextmanager
-def locked(statement):
-    command = ["psql", "-XAtq", os.environ["DATABASE_URL"]]
-    holder = subprocess.Popen(command, stdin=subprocess.PIPE, stdout=subprocess.PIPE, bufsize=0)
-    try:
-        holder.stdin.write(f"begin; {statement};\n".encode())
-        holder.stdout.readline()
-        yield
-    finally:
-        holder.communicate()
 
 
 @contextlib.contextmanager
@@ -59,7 +36,7 @@ def stalled_sync(syncer):
     plan = syncer.ok("POST", "/reconcile", NEW)
     with locked("select name from person where name = 'bo' for key share"):
         sync = send(syncer, "POST", f"/sync?plan={plan['id']}", NEW)
-        wait_for_blocked(1)
+        wait_for_locks("not granted")
         yield
         assert not sync.done()
     assert sync.result() == 200
@@ -183,7 +160,7 @@ def changes_behind_a_logout_leave_logins_prompt_and_save_nothing():
     leaving = new_session()
     with stalled_sync(leaving):
         logout = send(leaving, "POST", "/logout")
-        wait_for_blocked(2)
+        wait_for_locks("not granted", count=2)
         sent = [send(leaving, *buying("paint")) for _ in range(20)]
         sent += [send(leaving, "POST", "/keys", NEW_KEY) for _ in range(8)]
         time.sleep(2)
@@ -206,11 +183,7 @@ def a_waiting_change_or_sync_saves_nothing_once_its_caller_is_gone():
     assert {change.result() for change in sent} == {401} and purchased("cad") == 3
 
 
-if not shutil.which("psql"):
-    with open(os.environ["SKIP_FILE"], "w") as reason:
-        reason.write("psql isn't on the PATH")
-    sys.exit()
-
+skip_without_psql()
 port = int(os.environ["PORT"])
 for case in [
     purchases_leave_logins_and_reads_prompt,
@@ -223,7 +196,7 @@ for case in [
     a_waiting_change_or_sync_saves_nothing_once_its_caller_is_gone,
 ]:
     print(case.__name__, flush=True)
-    sql("set client_min_messages = warning; drop schema public cascade; create schema public")
+    drop_everything()
     with ThreadPoolExecutor(2 * MOST_WAITING) as pool, server(port) as first, server(port + 1) as admin:
         script = Client(port, admin.ok("POST", "/keys", NEW_KEY)["key"])
         script.sync(OLD)
