@@ -131,6 +131,15 @@ def only_so_many_wait_and_each_is_saved_once():
     assert purchased("cad") == 3 + MOST_WAITING + 1
 
 
+def one_more_than_may_wait_is_told_why():
+    with stalled_sync(script):
+        bought = [pool.submit(admin.call, *buying("cad")) for _ in range(MOST_WAITING + 1)]
+        status, refusal = next(as_completed(bought, timeout=60)).result()
+        assert (status, refusal["code"]) == (503, "too_many_waiting")
+    assert sorted(purchase.result()[0] for purchase in bought) == [204] * MOST_WAITING + [503]
+    assert purchased("cad") == 3 + MOST_WAITING
+
+
 def a_change_that_another_holds_up_waits_only_for_that():
     before_insert("purchase", "new.seats = 7", "pg_sleep(3)")
     with stalled_sync(script):
@@ -189,6 +198,7 @@ for case in [
     purchases_leave_logins_and_reads_prompt,
     each_kind_of_change_gets_the_answer_from_after_the_sync,
     only_so_many_wait_and_each_is_saved_once,
+    one_more_than_may_wait_is_told_why,
     a_change_that_another_holds_up_waits_only_for_that,
     a_change_that_is_held_up_as_it_commits_is_saved_once,
     with_no_sync_a_change_waits_for_a_lock_as_long_as_it_takes,
