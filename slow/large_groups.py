@@ -6,10 +6,10 @@ It takes about three minutes, so run it by hand:
 """
 import os
 import sys
-import time
 
 sys.dont_write_bytecode = True
 sys.path.append(os.path.join(os.path.dirname(__file__), "..", "test"))
+from large import apply
 from postgres import drop_everything, sql, stop_autovacuum
 from service import server
 
@@ -72,10 +72,7 @@ def seconds_for(case, is_twin):
     with server(int(os.environ["PORT"])) as admin:
         stop_autovacuum(["membership"])  # so that each run is the same
         last = case(admin, is_twin)
-        plan = admin.ok("POST", "/reconcile", last)
-        began = time.monotonic()
-        assert admin.ok("POST", f"/sync?plan={plan['id']}", last) == plan
-        return time.monotonic() - began
+        return apply(admin, admin.ok("POST", "/reconcile", last), last).seconds
 
 
 too_slow = []

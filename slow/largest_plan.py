@@ -7,22 +7,13 @@ It takes about fifteen minutes, so run it by hand:
 import bisect
 import os
 import sys
-import time
 
 sys.dont_write_bytecode = True
 sys.path.append(os.path.join(os.path.dirname(__file__), "..", "test"))
+from large import STAFF, apply
 from service import server
 
 PRODUCTS = [f"tool{number}" for number in range(63)]
-MOST_STAFF = 140_000
-
-
-def timed_sync(admin, directory):
-    plan = admin.ok("POST", "/reconcile", directory)
-    began = time.monotonic()
-    assert admin.ok("POST", f"/sync?plan={plan['id']}", directory) == plan
-    print(f"that took {time.monotonic() - began:.0f} s", flush=True)
-    return plan
 
 
 def apply_plan_with_most_reasons(admin):
@@ -45,7 +36,8 @@ def apply_plan_with_most_reasons(admin):
     fitting = bisect.bisect(sizes, False, key=is_too_large)
     assert 0 < fitting < len(sizes), fitting
     print(f"applying {sizes[fitting - 1] * len(groups):,} reasons", flush=True)
-    [listed] = timed_sync(admin, directory(sizes[fitting - 1]))["products"]
+    largest = directory(sizes[fitting - 1])
+    [listed] = apply(admin, admin.ok("POST", "/reconcile", largest), largest).body["products"]
     seat = listed["taken"][-1]
     assert admin.ok("GET", f"/history?person={seat['person']}")["items"][-1]["why"] == seat["why"]
 
@@ -68,7 +60,7 @@ def apply_largest_plan(admin, people):
     assert 25 <= most < len(PRODUCTS), most
     print(f"applying {most * len(people):,} seats", flush=True)
     grant_first(most)
-    timed_sync(admin, directory)
+    apply(admin, admin.ok("POST", "/reconcile", directory), directory)
     assigned = [product["assigned"] for product in admin.ok("GET", "/products?limit=1000")["items"]]
     assert sum(assigned) == most * len(people)
 
@@ -79,9 +71,9 @@ def apply_largest_plan(admin, people):
 
 with server(int(os.environ["PORT"])) as admin:
     for product in PRODUCTS:
-        admin.add_product(product, MOST_STAFF)
+        admin.add_product(product, len(STAFF))
 
     # The longest names cost the most for each seat, and ordinary ones allow the most seats.
     apply_largest_plan(admin, [str(number).ljust(254, "x") for number in range(30_000)])
-    apply_largest_plan(admin, [f"person.{number}@ict.example.org" for number in range(MOST_STAFF)])
+    apply_largest_plan(admin, STAFF)
     apply_plan_with_most_reasons(admin)

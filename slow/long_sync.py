@@ -11,29 +11,10 @@ from concurrent.futures import ThreadPoolExecutor
 
 sys.dont_write_bytecode = True
 sys.path.append(os.path.join(os.path.dirname(__file__), "..", "test"))
+from large import STAFF, start_sync, timed
 from service import PASSWORD, Client, server
 
 port = int(os.environ["PORT"])
-people = [f"p{number}@example.org" for number in range(140_000)]
-directory = {"people": people, "groups": {"staff": people}}
-
-
-def timed(client, method, path, body=None):
-    """Returns the status and the seconds that it took."""
-    began = time.monotonic()
-    status, _ = client.call(method, path, body)
-    seconds = time.monotonic() - began
-    print(f"{seconds:7.2f} s  {status}  {method} {path[:40]}", flush=True)
-    return status, seconds
-
-
-def start_sync(syncer, products):
-    admin.ok("POST", "/groups", {"name": "staff"})
-    for number in range(products):
-        admin.add_product(f"t{number}", len(people) + 10)
-        admin.ok("PUT", f"/products/t{number}/groups/staff")
-    plan = syncer.ok("POST", "/reconcile", directory)
-    return pool.submit(lambda: timed(syncer, "POST", f"/sync?plan={plan['id']}", directory)[0])
 
 
 def assigned():
@@ -41,30 +22,44 @@ def assigned():
 
 
 def revocation():
-    sync = start_sync(script, products=20)
+    sync = start_sync(pool, admin, script, products=20)
     time.sleep(5)
-    assert timed(admin, "DELETE", f"/keys/{key['id']}")[0] == 204
-    assert assigned() == 20 * len(people) and sync.result() == 200
+    timed(admin, 204, "DELETE", f"/keys/{key['id']}")
+    assert assigned() == 20 * len(STAFF)
     assert script.call("POST", "/reconcile", {"people": [], "groups": {}})[0] == 401
+    sync.result()
 
 
 def password():
-    sync = start_sync(first, products=20)
+    sync = start_sync(pool, admin, first, products=20)
     time.sleep(5)
     new = "a newer password"
-    assert timed(admin, "POST", "/password", {"old_password": PASSWORD, "new_password": new})[0] == 200
-    assert sync.result() == 200
+    timed(admin, 200, "POST", "/password", {"old_password": PASSWORD, "new_password": new})
+    sync.result()
     Client(admin.port).ok("POST", "/login", {"name": "root", "password": new})
+
+
+def removal():
+    with server(port + 2, "leaver") as leaver:
+        sync = start_sync(pool, admin, leaver, products=20)
+        time.sleep(5)
+        timed(admin, 204, "POST", "/admins/removals", {"name": "leaver", "password": PASSWORD})
+
+        # The sync was saved before the removal was answered, and nothing of theirs is taken after it.
+        assert assigned() == 20 * len(STAFF)
+        assert leaver.call("POST", "/people", {"name": "temp"})[0] == 401
+        sync.result()
 
 
 def purchases():
     admin.add_product("cad", 100)
-    sync, made = start_sync(script, products=5), 0
+    sync, made = start_sync(pool, admin, script, products=5), 0
     while not sync.done():
-        assert timed(admin, "POST", "/products/cad/purchases", {"seats": 1})[0] == 204
+        timed(admin, 204, "POST", "/products/cad/purchases", {"seats": 1})
         made += 1
         time.sleep(1)
-    assert sync.result() == 200 and assigned() == 700_000
+    sync.result()
+    assert assigned() == 700_000
     assert admin.ok("GET", "/products/cad")["purchased"] == 100 + made
     assert [entry["seats"] for entry in admin.pages("/history", "product=cad")] == [100] + [1] * made
 
@@ -74,29 +69,30 @@ def grants():
     temps = [f"temp{number:02}" for number in range(100)]
     for temp in temps:
         admin.ok("POST", "/people", {"name": temp})
-    sync, made = start_sync(script, products=5), 0
+    sync, made = start_sync(pool, admin, script, products=5), 0
     while not sync.done():
-        assert timed(admin, "PUT", f"/products/cad/people/{temps[made]}")[0] == 204
+        timed(admin, 204, "PUT", f"/products/cad/people/{temps[made]}")
         made += 1
         time.sleep(3)
-    assert sync.result() == 200
+    sync.result()
     assert [seat["person"] for seat in admin.pages("/products/cad/seats")] == temps[:made]
 
 
 def waiting():
-    sync = start_sync(script, products=20)
+    sync = start_sync(pool, admin, script, products=20)
     time.sleep(20)
-    bought = [pool.submit(timed, admin, "POST", "/products/t0/purchases", {"seats": 1}) for _ in range(14)]
+    bought = [pool.submit(timed, admin, 204, "POST", "/products/tool0/purchases", {"seats": 1}) for _ in range(14)]
     time.sleep(3)
-    login = timed(Client(admin.port), "POST", "/login", {"name": "root", "password": PASSWORD})
-    for status, seconds in [login, timed(admin, "GET", "/groups"), timed(admin, "GET", "/history")]:
-        assert status == 200 and seconds < 2
-    assert sync.result() == 200 and all(purchase.result()[0] == 204 for purchase in bought)
-    t0 = admin.ok("GET", "/products/t0")
-    assert (t0["purchased"], t0["assigned"]) == (140_024, 140_000)
+    assert timed(Client(admin.port), 200, "POST", "/login", {"name": "root", "password": PASSWORD}).seconds < 2
+    for path in ["/groups", "/history"]:
+        assert timed(admin, 200, "GET", path).seconds < 2
+    for request in [sync] + bought:
+        request.result()
+    tool = admin.ok("GET", "/products/tool0")
+    assert (tool["purchased"], tool["assigned"]) == (140_014, 140_000)
 
 
-CASES = {case.__name__: case for case in [revocation, password, purchases, grants, waiting]}
+CASES = {case.__name__: case for case in [revocation, password, removal, purchases, grants, waiting]}
 if len(sys.argv) != 2 or sys.argv[1] not in CASES:
     sys.exit(f"name one case: {', '.join(CASES)}")
 

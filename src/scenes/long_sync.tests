@@ -194,7 +194,7 @@ test "a sync goes through, however often a change that leaves its plan as it was
   })
 }
 
-// slow/removal_during_sync.py tries this with a real sync.
+// slow/long_sync.py tries this with a real sync.
 test "a removal can outwait the longest change that the leaver may have under way" {
   expect access.outlasts_changes.time_limit is some(allowed) and allowed > sync_time_limit()
 }
