@@ -5,7 +5,6 @@ import server/auth
 import server/db { Tx }
 import server/http
 import server/members_sql
-import server/slots
 import server/verbs
 import ./entries { Actor }
 
@@ -48,16 +47,4 @@ pub fn administrator(edit tx: Tx, id: Str) -> Actor {
   name = tx.one<Text>("select name from {members_sql.member_names()} where id = {id}")
     else fail error.new(401, "sign in to do this")
   Actor { administrator: name }
-}
-
-// Every change holds its caller's session or key until it ends, so that nothing is saved once
-// that's gone. A route that ends someone's access waits for their changes, so it has to outlast the
-// longest.
-pub const outlasts_changes = http.Options { time_limit: 22m }
-
-// Such a wait holds one of the database's connections. So requests that share a `purpose` take
-// turns, or a few repeats of one would leave no connection for a login.
-pub fn one_at_a_time<R, E>(purpose: Str, f: fn() -> R fails E) -> R fails E | error.Error {
-  slots.run_when_free(purpose, () => 1, forever, f)
-    else fail error.unavailable("an earlier request is still waiting")
 }

@@ -8,11 +8,12 @@ import server/members
 import server/members_sql
 import server/verbs { Verbs }
 import ./access { Admin, accounts }
+import ./turns
 
 pub fn add_routes(edit router: http.Router<Text>) {
   router.read("GET /admins", list_admins)
   router.with(members.slow, group => {
-    group.with(access.outlasts_changes, inner => inner.write("POST /admins/removals", remove_admin))
+    group.with(turns.outlasts_changes, inner => inner.write("POST /admins/removals", remove_admin))
   })
 }
 
@@ -40,7 +41,7 @@ fn remove_admin(admin: Admin, request: Request, removal: Removal) {
   // Postgres would reject a name that has a NUL, instead of finding nobody.
   if removal.name.has(0) { fail unknown_admin() }
   leaver = members_sql.by_name(removal.name) else fail unknown_admin()
-  access.one_at_a_time("remove {leaver.id}", () => {
+  turns.one_at_a_time("remove {leaver.id}", () => {
     db.transaction(tx => remove_other(edit tx, admin.id, leaver.id))
   })
 }

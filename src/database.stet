@@ -12,21 +12,8 @@ import server/session_sql
 // handler has checked is still true when it commits.
 pub fn open() -> db.Database {
   url = settings.postgres("DATABASE_URL") else fail settings.invalid("DATABASE_URL", "is required")
-  var opened = db.open(preferring_indexes(url), db.all_serializable())
-  opened.set_max_connections(pool_size())
-  opened
+  db.open(preferring_indexes(url), db.all_serializable())
 }
-
-// Here a transaction isn't run again after a conflict, since src/turns.stet does that. A sync uses
-// up to three connections. The library counts the server's others against this limit too.
-pub fn open_for_syncs() -> db.Database {
-  var opened = open()
-  opened.set_max_connections(pool_size() + 6)
-  opened.max_attempts = 1
-  opened
-}
-
-fn pool_size() -> Int { settings.int("SQL_POOL", 1, 1024) else 16 }
 
 // One group or product often has most of a table's rows. Postgres would take it for the usual one,
 // and scan the whole table for each of the others. A scan that it can't avoid then looks so costly

@@ -12,6 +12,7 @@ import ./access { Admin }
 import ./entries { Actor, Entry, Event }
 import ./license { Update }
 import ./reconcile { Plan, Reason }
+import ./turns { Lock }
 
 type Start {}
 Start is tables.Shared { name = "history_start" }
@@ -92,7 +93,7 @@ fn add_batch(edit tx: Tx, product: Text, update: Update, take added: List<Entry>
 // hand.
 fn publish(edit tx: Tx, take batches: List<Batch>, by: Actor, plan: Text?) {
   batches.sort_by(batch => batch.product[..])
-  tx.execute("select pg_advisory_xact_lock(hashtextextended(current_schema() || ' history', 0))")
+  tx.execute("select pg_advisory_xact_lock({Lock.history.id()})")
   tx.execute("""
     insert into {Batches.rows()}
       (id, product, first_id, last_id, at, actor, plan, purchased, assigned)

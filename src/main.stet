@@ -78,7 +78,7 @@ claim never uses verbs.change_once except [turns.add_change, sync_keys.add_key]
 
 // Even a small change loads every seat of the products that it touches, so it needs as much room as
 // the largest directory does.
-const license_work = http.Options { memory: 1 << 30, cpu: 30s, time_limit: 20m }
+const license_work = http.Options { memory: 1 << 30, cpu: 30s, time_limit: turns.longest_change }
 
 // These check their callers for themselves.
 spec fn is_open_to_others(route: Text) -> Bool {
@@ -116,13 +116,13 @@ fn main() {
   // Check the settings first, since a migration can't be undone.
   http_config.validate(host)
 
-  var opened = database.open()
+  var opened = turns.open_database()
   opened.migrate<database.Migrations>()
 
   account.reserve_hash_memory()
   session.bearer_only()
 
-  with settings.Given = settings.give(database.open_for_syncs()),
+  with settings.Given = settings.give(turns.open_sync_database()),
       Db = opened,
       session.Sessions = session_sql.in_db(),
       slots.Slots = slots.SlotTable.new() {

@@ -1,7 +1,6 @@
 // The routes that bring the stored people and groups in line with the directory.
 import error
 import json
-import settings
 import server/db { Db, Tx }
 import server/http
 import server/verbs { Verbs }
@@ -47,13 +46,9 @@ fn dry_reconcile(_: Syncer, edit tx: Tx, exported: Export) -> Plan {
 // The id of the plan that a dry reconcile gave for the same directory.
 data Approved is http.Query { plan: Text }
 
-data Submission { by: Actor, approved: Approved, exported: Export }
-
-fn submit(caller: Syncer, take approved: Approved, take exported: Export) -> http.Response {
-  claim before apply_sync(syncer, _, given) {
-    identical(syncer, caller)
-      and given.approved == old approved
-      and identical(given.exported, old exported)
+fn submit(caller: Syncer, approved: Approved, exported: Export) -> http.Response {
+  claim before apply_sync(syncer, _, _, plan_id, given) {
+    identical(syncer, caller) and plan_id == approved.plan and identical(given, exported)
   }
 
   // The library can't read a key's label inside a transaction.
@@ -62,20 +57,28 @@ fn submit(caller: Syncer, take approved: Approved, take exported: Export) -> htt
     none => db.snapshot(tx => access.administrator(edit tx, caller.id))
   }
 
-  sent = Submission { by, approved, exported }
-  with Db = settings.Given<db.Database>.get() {
-    turns.run_sync(() => db.transaction(tx => apply_sync(caller, edit tx, sent)))
+  // This `with` can't move into `run_sync`, since a closure uses the provider where it's written.
+  with Db = turns.sync_database() {
+    turns.run_sync(
+      () => db.transaction(tx => apply_sync(caller, edit tx, by, approved.plan, exported))
+    )
   }
 }
 
-fn apply_sync(caller: Syncer, edit tx: Tx, sent: Submission) -> http.Response {
+fn apply_sync(
+  caller: Syncer,
+  edit tx: Tx,
+  by: Actor,
+  plan_id: Text,
+  exported: Export,
+) -> http.Response {
   // It saves only what a dry reconcile would list now, and only if that's the plan that was
   // approved.
   claim never uses Db.write except [save]
   claim before save(_, _, saved) {
-    last plan_for(_, sent.exported) returned fresh
+    last plan_for(_, exported) returned fresh
       and fresh == saved
-      and saved.id == sent.approved.plan
+      and saved.id == plan_id
       and saved.shortages.is_empty()
       and save never called
   }
@@ -89,7 +92,7 @@ fn apply_sync(caller: Syncer, edit tx: Tx, sent: Submission) -> http.Response {
   // It turns down no approved plan that fits and that the caller may apply, and fails unless all of
   // it was saved.
   claim after plan_for returned fresh {
-    fresh.id != sent.approved.plan
+    fresh.id != plan_id
       or not fresh.shortages.is_empty()
       or not (caller.is_administrator or fresh.needs_administrator.is_empty())
       or save called
@@ -98,8 +101,8 @@ fn apply_sync(caller: Syncer, edit tx: Tx, sent: Submission) -> http.Response {
   claim if succeeds { save returned _ }
 
   database.allow_long_pauses(edit tx)
-  plan = plan_for(edit tx, sent.exported)
-  if plan.id != sent.approved.plan {
+  plan = plan_for(edit tx, exported)
+  if plan.id != plan_id {
     fail error.conflict(
       "The changes would differ from that plan's. Reconcile again.",
       code: "stale_plan",
@@ -117,7 +120,7 @@ fn apply_sync(caller: Syncer, edit tx: Tx, sent: Submission) -> http.Response {
     fail refusals.needs_administrator(plan.needs_administrator)
   }
 
-  save(edit tx, sent.by, plan)
+  save(edit tx, by, plan)
   http.json(200, json.encode(plan))
 }
 

@@ -11,6 +11,7 @@ import server/members
 import server/verbs { Verbs }
 import ./access { Admin, accounts }
 import ./entries { Actor }
+import ./turns
 
 // The keys belong to the script and not to whoever made them, so a new password doesn't stop the
 // sync, and any administrator can revoke one.
@@ -19,10 +20,10 @@ const device: Str = "directory-sync"
 pub fn add_routes(edit router: http.Router<Text>) {
   router.read("GET /keys", list_keys)
   router.with(members.slow, group => {
-    group.with(access.outlasts_changes, inner => inner.write("POST /keys", add_key))
+    group.with(turns.outlasts_changes, inner => inner.write("POST /keys", add_key))
   })
 
-  router.with(access.outlasts_changes, group => group.write("DELETE /keys/:id", revoke_key))
+  router.with(turns.outlasts_changes, group => group.write("DELETE /keys/:id", revoke_key))
 }
 
 data KeyList is Json { items: List<Key> }
@@ -37,7 +38,7 @@ fn add_key(caller: SignedIn<Text>, request: Request, new: NewKey) -> Response {
   members.confirm_caller(request, caller, new.password, accounts)
 
   // It waits behind the caller's logout or new password, which may be waiting for their sync.
-  access.one_at_a_time("key for {caller.id}", () => idempotency_sql.write(request, caller, tx => {
+  turns.one_at_a_time("key for {caller.id}", () => idempotency_sql.write(request, caller, tx => {
     token = auth.new_prefixed_token("key_")
     options = api_keys_sql.Options { sessions: accounts.sessions() }
     key = api_keys_sql.add(
@@ -55,7 +56,7 @@ fn add_key(caller: SignedIn<Text>, request: Request, new: NewKey) -> Response {
 // An unknown id gets 404, so that a mistyped one can't pass for a revoked key.
 fn revoke_key(_: Admin, id: Text) {
   if not api_keys_sql.list_device_keys(device).any(key => key.id == id) { fail error.not_found() }
-  access.one_at_a_time("revoke {id}", () => {
+  turns.one_at_a_time("revoke {id}", () => {
     db.transaction(tx => api_keys_sql.revoke_device_keys(edit tx, device, id))
   })
 }

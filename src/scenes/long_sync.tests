@@ -3,8 +3,8 @@ import tasks
 import server/db
 import server/scenarios { Reply, TestClient, as_user, wait }
 import server/test_db
-import ../access
 import ../main { stored_rows, sync_time_limit, with_server }
+import ../turns
 import ./helpers {
   add, add_admin, add_group, add_key, add_people, add_product, apply, buy, change_password,
   cy_replaces_bo, grant, holders, join, listed, log_in, password, password_of, remove_admin, rename,
@@ -196,5 +196,5 @@ test "a sync goes through, however often a change that leaves its plan as it was
 
 // slow/long_sync.py tries this with a real sync.
 test "a removal can outwait the longest change that the leaver may have under way" {
-  expect access.outlasts_changes.time_limit is some(allowed) and allowed > sync_time_limit()
+  expect turns.outlasts_changes.time_limit is some(allowed) and allowed > sync_time_limit()
 }
