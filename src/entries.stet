@@ -2,7 +2,8 @@
 import json { Json }
 import sql { Row }
 import ./license { Difference, GrantChanges }
-import ./reconcile { ProductChanges, Reason }
+import ./reconcile { ProductChanges }
+import ./seat_reasons { Reason }
 
 // Who made a change. It's kept as it was then, since they may be removed.
 pub data Actor {

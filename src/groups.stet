@@ -11,7 +11,7 @@ import ./history_store
 import ./license { Grantees, Rename }
 import ./license_store
 import ./names { Name }
-import ./reconcile { InGroup }
+import ./seat_reasons { InGroup }
 import ./turns
 
 pub fn add_routes(edit router: http.Router<Text>) {

@@ -11,7 +11,8 @@ import server/tables
 import ./access { Admin }
 import ./entries { Actor, Entry, Event }
 import ./license { Update }
-import ./reconcile { Plan, Reason }
+import ./reconcile { Plan }
+import ./seat_reasons { Reason }
 import ./turns { Lock }
 
 type Start {}

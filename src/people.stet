@@ -11,7 +11,7 @@ import ./history_store
 import ./license { Grantees, Rename }
 import ./license_store
 import ./names { Name }
-import ./reconcile { OfRename }
+import ./seat_reasons { OfRename }
 import ./turns
 
 pub fn add_routes(edit router: http.Router<Text>) {

@@ -11,7 +11,7 @@ import ./history_store
 import ./license { Change, Grantees, Quantity }
 import ./license_store { Holder, Product }
 import ./names { Name }
-import ./reconcile { OfGrant, Reason }
+import ./seat_reasons { OfGrant, Reason }
 import ./turns
 
 pub fn add_routes(edit router: http.Router<Text>) {

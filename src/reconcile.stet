@@ -6,26 +6,7 @@ import ./directory { Directory, DirectoryChanges, Export, RosterChanges }
 import ./license {
   Change, Difference, GrantChanges, Grantees, License, Rosters, SeatChanges, Update, is_member,
 }
-
-pub data InGroup { group: Text }
-
-// `group` is none for a person's own grant.
-pub data OfGrant { group: Text? = none }
-
-// The names are boxed, or each of a plan's millions of reasons would need room for two.
-pub data OfRename { from: Box<Text>, to: Box<Text> }
-
-// Why a seat is taken or freed. Only a change by hand gives the last three.
-pub type Reason =
-  | joined_group(InGroup)
-  | left_group(InGroup)
-  | group_removed(InGroup)
-  | person_removed
-  | granted(OfGrant)
-  | revoked(OfGrant)
-  | renamed(OfRename)
-
-pub Reason is Json { tag = :member("reason") }
+import ./seat_reasons { InGroup, Reason }
 
 pub data ListedSeat is Json { person: Text, why: List<Reason> }
 
