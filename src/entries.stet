@@ -86,8 +86,7 @@ pub fn of_sync(listed: ProductChanges) -> List<Entry> {
         })
   }
 
-  revoked = GrantChanges { groups: listed.revoked_from_groups, people: listed.revoked_from_people }
-  of_grants(:revoked, revoked)
+  of_grants(:revoked, listed.revoked())
     + listed.freed.map(seat => Entry { event: :freed, person: seat.person, why: seat.why })
     + listed.taken.map(seat => Entry { event: :taken, person: seat.person, why: seat.why })
 }

@@ -19,9 +19,13 @@ pub data ProductChanges is Json {
   revoked_from_groups: List<Text>,
 }
 
+pub fn ProductChanges.revoked(self) -> GrantChanges {
+  GrantChanges { groups: @revoked_from_groups, people: @revoked_from_people }
+}
+
 fn ProductChanges.difference(self) -> Difference {
   Difference {
-    revoked: GrantChanges { groups: @revoked_from_groups, people: @revoked_from_people },
+    revoked: @revoked(),
     seats: SeatChanges {
       taken: @taken.map(seat => seat.person),
       freed: @freed.map(seat => seat.person),
@@ -63,15 +67,17 @@ pub fn Plan.lists_just(self, updates: Map<Text, Update>) -> Bool {
   })
 }
 
+// `assigned` is how many of the product's seats were held beforehand.
+pub data ChangedProduct { listed: ProductChanges, assigned: Size }
+
 // Builds a plan one product at a time, so that only one license has to be in memory.
 pub type Planner {
   directory: DirectoryChanges,
   rosters: Rosters,
   removed: Grantees,
   synced_people: Size,  // how many had the source `sync` beforehand
-  pub readonly products: List<ProductChanges> = [],
+  pub readonly changed: List<ChangedProduct> = [],
   shortages: List<ProductShortage> = [],
-  pub readonly frees_many_seats: Bool = false,  // of any one of those products
 }
   claim every name: Text {
     @removed.people.has(name) == @directory.people.removed.has(name)
@@ -79,8 +85,7 @@ pub type Planner {
   }
 
 pub fn Planner.new(current: Directory, exported: Export) -> Planner {
-  claim if succeeds { result.products.is_empty() and result.shortages.is_empty() }
-  claim if succeeds { not result.frees_many_seats }
+  claim if succeeds { result.changed.is_empty() and result.shortages.is_empty() }
   claim if succeeds {
     result.synced_people == current.people.values().count(source => source == :sync)
   }
@@ -189,25 +194,18 @@ spec fn Planner.is_explained(self, listed: ProductChanges, license: License) -> 
 }
 
 pub fn Planner.add_product(edit self, product: Text, current: License) {
-  claim identical(self, Planner {
-    ..old self,
-    products: @products,
-    shortages: @shortages,
-    frees_many_seats: @frees_many_seats,
-  })
+  claim identical(self, Planner { ..old self, changed: @changed, shortages: @shortages })
 
   // A product is only left out if nothing about it changes.
-  claim if @products.size == (old @products).size {
-    @products == old @products
-      and (old self).spares(current)
-      and @frees_many_seats == old @frees_many_seats
+  claim if @changed.size == (old @changed).size {
+    @changed == old @changed and (old self).spares(current)
   } else {
-    @products.last() is some(listed)
-      and @products == old @products + [listed]
-      and listed.product == product
-      and (old self).would_make(listed, current)
-      and (old self).is_explained(listed, current)
-      and @frees_many_seats == (old @frees_many_seats or listed.frees_many_of(current.seats.size))
+    @changed.last() is some(added)
+      and @changed == old @changed + [added]
+      and added.listed.product == product
+      and added.assigned == current.seats.size
+      and (old self).would_make(added.listed, current)
+      and (old self).is_explained(added.listed, current)
   }
 
   // A product that's within its limit gets a shortage exactly if the sync would take it over.
@@ -235,9 +233,7 @@ pub fn Planner.add_product(edit self, product: Text, current: License) {
     })
   }
 
-  freed = listed.freed.size
-  if freed >= 10 and 2 * freed > current.seats.size { @frees_many_seats = true }
-  @products.push(listed)
+  @changed.push(ChangedProduct { listed, assigned: current.seats.size })
 }
 
 fn Planner.changes_between(self, product: Text, current: License, next: License) -> ProductChanges {
@@ -319,16 +315,19 @@ fn reasons_of(person: Str, reasons: Reasons) -> List<Reason> {
   reasons.get(person) else panic("the stored seats agree with the stored grants and memberships")
 }
 
-fn Planner.risks(self) -> List<Risk> {
-  var risks = List<Risk>()
-  if @products.any(listed => not listed.revoked_from_groups.is_empty()) {
-    risks.push(:group_grant_revoked)
+fn Planner.has_risk(self, risk: Risk) -> Bool {
+  match risk {
+    :group_grant_revoked =>
+      @changed.any(product => not product.listed.revoked_from_groups.is_empty())
+    :many_people_removed => {
+      leavers = @directory.people.removed.size
+      leavers >= 2 and 10 * leavers > @synced_people
+    }
+    :many_seats_freed => @changed.any(product => {
+      freed = product.listed.freed.size
+      freed >= 10 and 2 * freed > product.assigned
+    })
   }
-
-  leavers = @directory.people.removed.size
-  if leavers >= 2 and 10 * leavers > @synced_people { risks.push(:many_people_removed) }
-  if @frees_many_seats { risks.push(:many_seats_freed) }
-  risks
 }
 
 // The id is a hash of the changes, so a dry reconcile needn't save anything for a sync to tell that
@@ -336,22 +335,23 @@ fn Planner.risks(self) -> List<Risk> {
 // risks, which are judged again when it's applied.
 pub fn Planner.finish(take self) -> Plan {
   claim result.directory == old @directory
-  claim result.products == old @products and result.shortages == old @shortages
+  claim result.products == (old @changed).map(product => product.listed)
+  claim result.shortages == old @shortages
+
+  spec frees_many = any product in old @changed { product.listed.frees_many_of(product.assigned) }
   claim result.needs_administrator
     == (if result.revokes_group_grant() { [Risk.group_grant_revoked] } else { [] })
       + (if result.removes_many_of(old @synced_people) { [Risk.many_people_removed] } else { [] })
-      + (if old @frees_many_seats { [Risk.many_seats_freed] } else { [] })
+      + (if frees_many { [Risk.many_seats_freed] } else { [] })
   claim result.id == codec.hex(sha256.sha256(text_of(result.directory, result.products)))
 
-  id = codec.hex(sha256.sha256(text_of(@directory, @products)))
-  needs_administrator = @risks()
-  Plan {
-    id,
-    directory: @directory,
-    products: @products,
-    shortages: @shortages,
-    needs_administrator,
-  }
+  needs_administrator = Risk.all.filter(risk => @has_risk(risk))
+
+  // The plan may have millions of seats, so they're moved and not copied.
+  var products = List<ProductChanges>()
+  for product in take @changed { products.push(take product.listed) }
+  id = codec.hex(sha256.sha256(text_of(@directory, products)))
+  Plan { id, directory: @directory, products, shortages: @shortages, needs_administrator }
 }
 
 fn text_of(directory: DirectoryChanges, products: List<ProductChanges>) -> Text {

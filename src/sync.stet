@@ -232,9 +232,9 @@ fn plan_for(edit tx: Tx, exported: Export) -> Plan {
   products = license_store.product_names(edit tx)
   for at, product in products {
     invariant every done in 0..at { Planner.add_product(_, products[done]) returned _ }
-    invariant planner.frees_many_seats or every listed in planner.products {
+    invariant every changed in planner.changed {
       any license_store.load(_, loaded) returned stored {
-        loaded == listed.product and not listed.frees_many_of(stored.seats.size)
+        loaded == changed.listed.product and stored.seats.size == changed.assigned
       }
     }
 
