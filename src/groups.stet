@@ -5,13 +5,13 @@ import server/http
 import server/owned
 import server/verbs { Verbs }
 import ./access { Admin }
+import ./by_hand
 import ./directory { RosterChanges }
 import ./directory_store { Group, Person }
-import ./history_store
 import ./license { Grantees, Rename }
 import ./license_store
 import ./names { Name }
-import ./seat_reasons { InGroup }
+import ./seat_reasons { InGroup, Reason }
 import ./turns
 
 pub fn add_routes(edit router: http.Router<Text>) {
@@ -36,15 +36,11 @@ fn add_group(_: Admin, edit tx: Tx, new: NewGroup) -> http.Response {
 }
 
 fn remove_group(admin: Admin, edit tx: Tx, group: Name) {
-  claim if succeeds {
-    last license_store.change_coverage returned made
-      and history_store.record_by_hand(_, _, made) returned _
-  }
+  claim if succeeds { by_hand.is_directory_change_recorded() }
 
   directory_store.check_group(edit tx, group)
-  updates = license_store.change_coverage(edit tx, [], :revoke(Grantees.of_group(group)))
-  directory_store.remove_groups(edit tx, [copy group])
-  history_store.record_by_hand(edit tx, admin, updates, [:group_removed(InGroup { group })])
+  why: Reason = :group_removed(InGroup { group })
+  by_hand.change_directory(edit tx, admin, [], :revoke(Grantees.of_group(group)), [why])
 }
 
 // A name is an id, so this adds the new one, gives it all that the old one had, and removes that.
@@ -62,10 +58,7 @@ fn rename_group(admin: Admin, edit tx: Tx, group: Name, new: NewGroup) {
 
   claim before directory_store.remove_groups(_, names) { names == [group] }
   claim if succeeds and new.name != group { directory_store.remove_groups returned _ }
-  claim if succeeds and new.name != group {
-    last license_store.change_coverage returned made
-      and history_store.record_by_hand(_, _, made) returned _
-  }
+  claim if succeeds and new.name != group { by_hand.is_directory_change_recorded() }
 
   found = directory_store.find_group(edit tx, group)
   if new.name == group { return }
@@ -74,9 +67,7 @@ fn rename_group(admin: Admin, edit tx: Tx, group: Name, new: NewGroup) {
   members = directory_store.people_in(edit tx, group)
   moved = RosterChanges { group: new.name, joined: members, left: [] }
   rename = Rename { from: group, to: new.name }
-  updates = license_store.change_coverage(edit tx, [moved], :rename_group(rename))
-  directory_store.remove_groups(edit tx, [copy group])
-  history_store.record_by_hand(edit tx, admin, updates, why: [])
+  by_hand.change_directory(edit tx, admin, [moved], :rename_group(rename), why: [])
 }
 
 fn list_members(_: Admin, edit tx: Tx, group: Name, paging: owned.Wanted<1000>) -> Page<Person> {
@@ -86,26 +77,21 @@ fn list_members(_: Admin, edit tx: Tx, group: Name, paging: owned.Wanted<1000>) 
 
 fn add_member(admin: Admin, edit tx: Tx, group: Name, person: Name) {
   // If any product refuses, so does the route, which undoes the membership and the other products.
-  claim if succeeds { license_store.change_coverage returned _ }
-  claim if succeeds {
-    last license_store.change_coverage returned made
-      and history_store.record_by_hand(_, _, made) returned _
-  }
+  claim if succeeds { by_hand.is_directory_change_recorded() }
 
   directory_store.check_group(edit tx, group)
   directory_store.check_person(edit tx, person)
-  updates = license_store.change_coverage(edit tx, [RosterChanges.joining(group, person)])
-  history_store.record_by_hand(edit tx, admin, updates, [:joined_group(InGroup { group })])
+  why: Reason = :joined_group(InGroup { group })
+  joined = RosterChanges.joining(group, person)
+  by_hand.change_directory(edit tx, admin, [joined], :follow_members, [why])
 }
 
 fn remove_member(admin: Admin, edit tx: Tx, group: Name, person: Name) {
-  claim if succeeds {
-    last license_store.change_coverage returned made
-      and history_store.record_by_hand(_, _, made) returned _
-  }
+  claim if succeeds { by_hand.is_directory_change_recorded() }
 
   directory_store.check_group(edit tx, group)
   directory_store.check_person(edit tx, person)
-  updates = license_store.change_coverage(edit tx, [RosterChanges.leaving(group, person)])
-  history_store.record_by_hand(edit tx, admin, updates, [:left_group(InGroup { group })])
+  why: Reason = :left_group(InGroup { group })
+  left = RosterChanges.leaving(group, person)
+  by_hand.change_directory(edit tx, admin, [left], :follow_members, [why])
 }

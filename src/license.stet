@@ -33,8 +33,10 @@ pub fn Grantees.of_group(group: Text) -> Grantees { Grantees { groups: Set.of([g
 // `to` is a name that nobody had.
 pub data Rename { from: Text, to: Text }
 
-// Every change also brings the seats in line with the groups' members, even if it revokes nothing.
+// Every change brings the seats in line with the groups' members, and `follow_members` does no
+// more.
 pub type Change =
+  | follow_members
   | buy(Quantity)
   | retire(Quantity)
   | grant_to_person(Text)
@@ -49,7 +51,7 @@ pub fn Change.former_grantees(self) -> Grantees {
     :revoke(grantees) => grantees
     :rename_person(rename) => Grantees.of_person(rename.from)
     :rename_group(rename) => Grantees.of_group(rename.from)
-    :buy(_) | :retire(_) | :grant_to_person(_) | :grant_to_group(_) => Grantees {}
+    :follow_members | :buy(_) | :retire(_) | :grant_to_person(_) | :grant_to_group(_) => Grantees {}
   }
 }
 
@@ -127,7 +129,7 @@ spec fn Change.seats_added(self) -> Int {
   match self {
     :buy(quantity) => quantity
     :retire(quantity) => -quantity
-    :grant_to_person(_) | :grant_to_group(_) | :revoke(_) => 0
+    :follow_members | :grant_to_person(_) | :grant_to_group(_) | :revoke(_) => 0
     :rename_person(_) | :rename_group(_) => 0
   }
 }
@@ -172,6 +174,7 @@ pub fn License.after(self, change: Change, rosters: Rosters) -> License {
 
   var next = copy self
   match change {
+    :follow_members => {}
     :buy(quantity) => maps.add(edit next.purchases, Purchase { seats: quantity })
     :retire(quantity) => maps.add(edit next.purchases, Purchase { seats: -quantity })
     :grant_to_person(person) => next.person_grants[person] = Grant {}

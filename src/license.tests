@@ -8,8 +8,6 @@ fn license_after(changes: [Change], rosters: Rosters) -> License {
   license
 }
 
-const follow_rosters: Change = :revoke(Grantees {})
-
 fn License.holders(self) -> List<Text> { @seats.keys().sorted() }
 
 test "a person who is reached through three groups holds one seat" {
@@ -28,7 +26,7 @@ test "leaving a group frees a seat only if nothing else covers its holder" {
     [:buy(3), :grant_to_group("art"), :grant_to_group("math"), :grant_to_person("bo")],
     rosters_of([("art", ["ann", "bo", "cy"]), ("math", ["ann"])]),
   )
-  changes = license.apply(follow_rosters, rosters_of([("art", []), ("math", ["ann"])]))
+  changes = license.apply(:follow_members, rosters_of([("art", []), ("math", ["ann"])]))
   expect changes == Difference { seats: SeatChanges { taken: [], freed: ["cy"] } }
   expect license.holders() == ["ann", "bo"]
 }
@@ -43,7 +41,7 @@ test "a grant that doesn't fit is refused whole" {
 
 test "a seat that's freed can be taken in the same change" {
   var license = license_after([:buy(1), :grant_to_group("art")], rosters_of([("art", ["ann"])]))
-  changes = license.apply(follow_rosters, rosters_of([("art", ["bo"])]))
+  changes = license.apply(:follow_members, rosters_of([("art", ["bo"])]))
   expect changes == Difference { seats: SeatChanges { taken: ["bo"], freed: ["ann"] } }
 }
 

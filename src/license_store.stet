@@ -8,7 +8,7 @@ import server/tables
 import ./database { is_among }
 import ./directory { RosterChanges }
 import ./directory_store
-import ./license { Change, Grant, Grantees, License, Purchase, Rosters, Seat, Shortage, Update }
+import ./license { Change, Grant, License, Purchase, Rosters, Seat, Shortage, Update }
 import ./names { Name }
 import ./refusals
 
@@ -128,14 +128,10 @@ fn license_tables(edit stored: License, edit group: db_group.Tables) {
   group.rows_by_text("seat (product, person)", edit stored.seats)
 }
 
-// Changes groups' members, and then makes `change`, which revokes or renames, to each license that
-// either of those reaches. It's the only way to change a membership, so none can leave a seat
+// Changes groups' members, and then makes `change`, which may revoke or rename, to each license
+// that either of those reaches. It's the only way to change a membership, so none can leave a seat
 // behind. Returns what changed, by product.
-pub fn change_coverage(
-  edit tx: Tx,
-  members: [RosterChanges],
-  change: Change = :revoke(Grantees {}),
-) -> Map<Text, Update> {
+pub fn change_coverage(edit tx: Tx, members: [RosterChanges], change: Change) -> Map<Text, Update> {
   // It saves each of these changes to the memberships, and no other.
   claim before directory_store.add_members(_, group, people) {
     any roster in members { roster.group == group and roster.joined == people }

@@ -16,6 +16,7 @@ import server/slots
 import server/verbs
 import ./access
 import ./admins
+import ./by_hand
 import ./database
 import ./directory_store
 import ./groups
@@ -37,21 +38,11 @@ claim never uses directory_store.remove_members except [license_store.change_cov
 // Purchases, grants and seats are only saved by way of `License.apply`.
 claim never uses db_group.update except [license_store.update]
 
-// Each of the routes' functions that's listed here claims to pass what it changed to the history.
-claim never uses license_store.update except [
-  license_store.change_coverage,
-  products.update_license,
-]
+// Each function of by_hand or sync that's listed here claims to pass what it changed to the
+// history.
+claim never uses license_store.update except [license_store.change_coverage, by_hand.change_product]
 
-claim never uses license_store.change_coverage except [
-  groups.add_member,
-  groups.remove_member,
-  groups.remove_group,
-  groups.rename_group,
-  people.remove_person,
-  people.rename_person,
-  sync.save,
-]
+claim never uses license_store.change_coverage except [by_hand.change_directory, sync.save]
 
 // An account is only removed by another administrator, who remains.
 claim never uses members.remove_account except [admins.remove_other]

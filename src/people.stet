@@ -5,6 +5,7 @@ import server/http
 import server/owned
 import server/verbs { Verbs }
 import ./access { Admin }
+import ./by_hand
 import ./directory { RosterChanges, Source }
 import ./directory_store { Person }
 import ./history_store
@@ -56,17 +57,13 @@ fn show_person(_: Admin, edit tx: Tx, person: Name) -> Profile {
 }
 
 fn remove_person(admin: Admin, edit tx: Tx, person: Name) {
-  claim if succeeds {
-    last license_store.change_coverage returned made
-      and history_store.record_by_hand(_, _, made) returned _
-  }
+  claim if succeeds { by_hand.is_directory_change_recorded() }
 
   directory_store.check_person(edit tx, person)
   groups = directory_store.groups_of(edit tx, person)
   left = groups.map(group => RosterChanges.leaving(group, person))
-  updates = license_store.change_coverage(edit tx, left, :revoke(Grantees.of_person(person)))
-  directory_store.remove_people(edit tx, [copy person])
-  history_store.record_by_hand(edit tx, admin, updates, [:person_removed])
+  removed = Grantees.of_person(person)
+  by_hand.change_directory(edit tx, admin, left, :revoke(removed), [:person_removed])
 }
 
 // A name is an id, so this adds the new one, gives it all that the old one had, and removes that.
@@ -86,10 +83,7 @@ fn rename_person(admin: Admin, edit tx: Tx, person: Name, new: NewPerson) {
 
   claim before directory_store.remove_people(_, names) { names == [person] }
   claim if succeeds and new.name != person { directory_store.remove_people returned _ }
-  claim if succeeds and new.name != person {
-    last license_store.change_coverage returned made
-      and history_store.record_by_hand(_, _, made) returned _
-  }
+  claim if succeeds and new.name != person { by_hand.is_directory_change_recorded() }
 
   found = directory_store.find_person(edit tx, person)
   if new.name == person { return }
@@ -98,8 +92,6 @@ fn rename_person(admin: Admin, edit tx: Tx, person: Name, new: NewPerson) {
   groups = directory_store.groups_of(edit tx, person)
   moved = groups.map(group => RosterChanges { group, joined: [new.name], left: [person] })
   rename = Rename { from: person, to: new.name }
-  updates = license_store.change_coverage(edit tx, moved, :rename_person(rename))
-  directory_store.remove_people(edit tx, [copy person])
   names = OfRename { from: Box.of(rename.from), to: Box.of(rename.to) }
-  history_store.record_by_hand(edit tx, admin, updates, [:renamed(names)])
+  by_hand.change_directory(edit tx, admin, moved, :rename_person(rename), [:renamed(names)])
 }

@@ -6,12 +6,12 @@ import server/http
 import server/owned
 import server/verbs { Verbs }
 import ./access { Admin }
+import ./by_hand
 import ./directory_store
-import ./history_store
-import ./license { Change, Grantees, Quantity }
+import ./license { Grantees, Quantity }
 import ./license_store { Holder, Product }
 import ./names { Name }
-import ./seat_reasons { OfGrant, Reason }
+import ./seat_reasons { OfGrant }
 import ./turns
 
 pub fn add_routes(edit router: http.Router<Text>) {
@@ -45,11 +45,11 @@ fn show_product(_: Admin, product: Name) -> Product {
 data Order is Json { seats: Quantity }
 
 fn buy_seats(admin: Admin, edit tx: Tx, product: Name, order: Order) {
-  update_license(edit tx, admin, product, :buy(order.seats), why: [])
+  by_hand.change_product(edit tx, admin, product, :buy(order.seats), why: [])
 }
 
 fn retire_seats(admin: Admin, edit tx: Tx, product: Name, order: Order) {
-  update_license(edit tx, admin, product, :retire(order.seats), why: [])
+  by_hand.change_product(edit tx, admin, product, :retire(order.seats), why: [])
 }
 
 fn list_seats(_: Admin, edit tx: Tx, product: Name, paging: owned.Wanted<1000>) -> Page<Holder> {
@@ -59,34 +59,26 @@ fn list_seats(_: Admin, edit tx: Tx, product: Name, paging: owned.Wanted<1000>) 
 
 fn grant_to_person(admin: Admin, edit tx: Tx, product: Name, person: Name) {
   directory_store.check_person(edit tx, person)
-  update_license(edit tx, admin, product, :grant_to_person(person), [:granted(OfGrant {})])
+  by_hand.change_product(edit tx, admin, product, :grant_to_person(person), [:granted(OfGrant {})])
 }
 
 fn revoke_from_person(admin: Admin, edit tx: Tx, product: Name, person: Name) {
   directory_store.check_person(edit tx, person)
-  update_license(edit tx, admin, product, :revoke(Grantees.of_person(person)), [
+  by_hand.change_product(edit tx, admin, product, :revoke(Grantees.of_person(person)), [
     :revoked(OfGrant {}),
   ])
 }
 
 fn grant_to_group(admin: Admin, edit tx: Tx, product: Name, group: Name) {
   directory_store.check_group(edit tx, group)
-  update_license(edit tx, admin, product, :grant_to_group(group), [:granted(OfGrant { group })])
+  by_hand.change_product(edit tx, admin, product, :grant_to_group(group), [
+    :granted(OfGrant { group }),
+  ])
 }
 
 fn revoke_from_group(admin: Admin, edit tx: Tx, product: Name, group: Name) {
   directory_store.check_group(edit tx, group)
-  update_license(edit tx, admin, product, :revoke(Grantees.of_group(group)), [
+  by_hand.change_product(edit tx, admin, product, :revoke(Grantees.of_group(group)), [
     :revoked(OfGrant { group }),
   ])
-}
-
-fn update_license(edit tx: Tx, admin: Admin, product: Name, change: Change, why: List<Reason>) {
-  claim if succeeds {
-    last license_store.update returned made and history_store.record_by_hand(_, _, made) returned _
-  }
-
-  license_store.check_product(edit tx, product)
-  updates = license_store.update(edit tx, [copy product], change)
-  history_store.record_by_hand(edit tx, admin, updates, why)
 }
