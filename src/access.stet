@@ -42,9 +42,16 @@ pub fn sign_in(request: http.SignInRequest) -> auth.SignIn<Text> {
   api_keys_sql.by_api_key(request.bearer(), members_sql.account_of)
 }
 
+// For a caller who was signed in when they sent the request, and has since been removed or revoked.
+pub fn signed_out() -> error.Error { error.new(401, "sign in to do this") }
+
+// Returns none if they've been removed.
+pub fn admin_name(edit tx: Tx, id: Str) -> Text? {
+  tx.one<Text>("select name from {members_sql.member_names()} where id = {id}")
+}
+
 // Fails with 401 if they've been removed since they sent the request.
 pub fn administrator(edit tx: Tx, id: Str) -> Actor {
-  name = tx.one<Text>("select name from {members_sql.member_names()} where id = {id}")
-    else fail error.new(401, "sign in to do this")
+  name = admin_name(edit tx, id) else fail signed_out()
   Actor { administrator: name }
 }

@@ -54,7 +54,7 @@ fn unknown_admin() -> error.Error {
 // two who remove each other at once, one starts again and finds that theirs is gone.
 fn remove_other(edit tx: Tx, caller_id: Text, leaver_id: Text) {
   claim before members.remove_account(_, id, _, _) {
-    id == leaver_id and id != caller_id and has_account(_, caller_id) returned true
+    id == leaver_id and id != caller_id and access.admin_name(_, caller_id) returned some(_)
   }
 
   claim if succeeds { members.remove_account returned _ }
@@ -63,13 +63,9 @@ fn remove_other(edit tx: Tx, caller_id: Text, leaver_id: Text) {
     fail error.conflict("Only another administrator can remove you.", code: "own_account")
   }
 
-  if not has_account(edit tx, caller_id) { fail error.new(401, "sign in to do this") }
-  if not has_account(edit tx, leaver_id) { fail unknown_admin() }
+  if access.admin_name(edit tx, caller_id) is none { fail access.signed_out() }
+  if access.admin_name(edit tx, leaver_id) is none { fail unknown_admin() }
 
   // `as_staff` wouldn't cover someone whose role is the caller's own.
   members.remove_account(edit tx, leaver_id, members.allowed_by_app(), accounts)
-}
-
-fn has_account(edit tx: Tx, id: Str) -> Bool {
-  tx.one<Text>("select id from {members_sql.member_names()} where id = {id}") is not none
 }

@@ -37,7 +37,7 @@ pub data DirectoryChanges is Json {
   members: List<RosterChanges>,
 }
 
-spec fn is_among(name: Text, names: [Name]) -> Bool {
+spec fn is_listed_in(name: Text, names: [Name]) -> Bool {
   any listed in names { listed == name }
 }
 
@@ -46,7 +46,7 @@ spec fn Export.has_group(self, group: Text) -> Bool {
 }
 
 spec fn Export.has_member(self, group: Text, person: Text) -> Bool {
-  any listed, members in @groups { listed == group and is_among(person, members) }
+  any listed, members in @groups { listed == group and is_listed_in(person, members) }
 }
 
 // What a sync leaves of a person or a group, which is none if it's removed or was never there.
@@ -63,7 +63,7 @@ pub fn Directory.after_sync(self, exported: Export) -> Directory {
   claim every name: Text {
     if succeeds {
       result.people.get(name)
-          == source_after_sync(@people.get(name), is_among(name, exported.people))
+          == source_after_sync(@people.get(name), is_listed_in(name, exported.people))
         and result.groups.get(name)
           == source_after_sync(@groups.get(name), exported.has_group(name))
     }
@@ -107,7 +107,7 @@ pub fn Directory.after_sync(self, exported: Export) -> Directory {
   for group, members in exported.groups {
     invariant every done, its_members in exported.groups {
       _rest.has(done) or every person: Text {
-        is_member(person, done, rosters) == is_among(person, its_members)
+        is_member(person, done, rosters) == is_listed_in(person, its_members)
       }
     }
 
@@ -155,7 +155,7 @@ fn remaining_members(
 
 fn sources_after_sync(sources: Map<Text, Source>, listed: [Name]) -> Map<Text, Source> {
   claim every name: Text {
-    result.get(name) == source_after_sync(sources.get(name), is_among(name, listed))
+    result.get(name) == source_after_sync(sources.get(name), is_listed_in(name, listed))
   }
 
   var next = sources.filter((_, source) => source == :manual)

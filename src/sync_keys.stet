@@ -64,6 +64,6 @@ fn revoke_key(_: Admin, id: Text) {
 // Fails with 401 if the key has been revoked since its request was sent.
 pub fn actor(id: Text) -> Actor {
   keys = api_keys_sql.list_device_keys(device)
-  key = keys.first_where(key => key.id == id) else fail error.new(401, "sign in to do this")
+  key = keys.first_where(key => key.id == id) else fail access.signed_out()
   Actor { key: id, label: key.label }
 }
