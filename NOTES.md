@@ -18,30 +18,36 @@
 12. A change that waited for a sync keeps every rule, and is saved once or not at all.
 
 ## Other rules
+
+### Names and changes by hand
 - One copy of the data serves one organization, and its staff don't sign in.
-- A name of a person, a group or a product is up to 254 of `a-z`, `0-9` and `._-+@'`, and starts with a letter or a digit. Capitals are refused, so that one person can't have two spellings. A name is also the id, so renaming someone in the directory alone removes them and adds a new person.
-- A rename is checked for the new name's form (400), then for the old name (404), and then that the new one is free (409). So renaming an unknown name to itself gets 404.
-- Groups hold people, and not other groups.
-- One purchase or retirement is of 1 to 1,000,000 seats. Only free seats can be retired. Products aren't deleted.
-- A change is judged by where it ends, so a sync can give a leaver's seat to a newcomer.
-- Removing a person or a group revokes its grants. One that's added later under the same name starts with none.
+- A name of a person, a group or a product is up to 254 of `a-z`, `0-9` and `._-+@'`, and starts with a letter or a digit. Capitals are refused, so that one person can't have two spellings.
+- Groups hold people, and not other groups. Products can't be renamed or deleted.
+- One purchase or retirement is of 1 to 1,000,000 seats. An `idempotency-key` that's sent again with a different request gets 409 `key_reused`.
 - Granting, revoking, joining or leaving a second time succeeds and changes nothing.
-- A sync owns each person and group that it has listed, including those that were added by hand. Once it stops listing one, that one is removed, with its grants. Those that were never listed are left alone.
+- Removing a person or a group revokes its grants. One that's added later under the same name starts with none.
+- A rename is checked for the new name's form (400), then for the old name (404), and then that the new one is free (409 `name_taken`). So renaming an unknown name to itself gets 404.
+
+### Syncs
+- A change is judged by where it ends, so a sync can give a leaver's seat to a newcomer.
 - A sync replaces the members of each group that it lists, including any who were added by hand. Each member has to be among its `people`, or it gets 400. Repeats in a list are ignored.
-- A plan doesn't expire. It can be applied whenever the directory would make the same changes, as after buying the seats that it was short of.
-- Whether a plan needs an administrator is judged when it's applied, after `stale_plan` and `not_enough_seats`. It's no part of the plan's id.
-- Each sync is judged alone, so a key's limits stop a bad export and not a thief. A stolen key can remove everyone in two syncs, or free a product's seats half at a time. The history shows what it revoked.
-- A change by hand may wait for a sync if it touches what the sync changes, or if earlier changes have already set that sync back. It then gets the answer that it would get after the sync. One that's sent just as the sync is set back may go before it instead.
-- While an administrator's logout, new password or removal waits for their sync, their other changes wait too. Each copy runs eight of one administrator's changes at a time.
-- Syncs run one at a time, across all copies, and each is judged when its turn comes.
-- Making a sync key takes the administrator's password. The key works until it's revoked, even after a new password or the removal of its maker.
-- Nobody can sign up. If the administrator's password is lost, start the server with a new ADMIN_NAME and ADMIN_PASSWORD. That adds another administrator, who can then remove the first.
-- Any administrator may remove any other, with their own password. A removed administrator's name can't be used again.
-- The history goes by name, so someone who is added under a leaver's name shares their entries, and the two count as one in usage.
-- The history's lookups go by name through a rename too. So a renamed person's seats are held `since` the rename, and usage over a span that includes it counts both names in `people`.
-- A rename leaves earlier entries under the old name. It adds `revoked` and `granted` for each grant, and for a person, `freed` and `taken` for each seat, with the reason `renamed`. Renaming someone who has no seat, or a group that has no grant, adds none.
-- A change's `at` is the database's time as it's saved, so a long sync comes after the changes by hand that were saved while it ran. If that clock goes back, each `at` is a microsecond after the last until it catches up.
-- Entries' ids are whole numbers that rise, and may have gaps.
-- An empty `product` or `person` is an unknown name, so it matches no entry.
+- A plan doesn't expire. It can be applied whenever the directory would make the same changes, as after buying the seats that it was short of, or again once its changes have been undone.
+- A sync is judged when its turn comes, for `stale_plan`, then `not_enough_seats`, and then `needs_administrator`. Shortages are in the order of their products' names, and a refusal gives the first.
+- A change by hand that's sent just as a sync is set back may go before the sync.
+- While an administrator's logout, new password or removal waits for their sync, their other changes wait too.
+
+### Administrators
+- ADMIN_NAME and ADMIN_PASSWORD only add an administrator the first time that the name is used. Administrators are listed in the order that they were added.
+- An administrator who asks to remove themselves gets 409 `own_account`.
+
+### The history
+- One change's entries are together and share an `at`. They go by product, then by event (`bought`, `retired`, `revoked`, `granted`, `freed`, `taken`), then groups before people, then by name.
 - In the history and its lookups, names are in the order of their bytes, whatever the database's collation.
-- A time is checked for its form (400), then the product (404), and then that the history had begun (409). Usage gets that 409 if its `from` is too early.
+- Entries' ids are whole numbers that rise, and may have gaps.
+- A change's `at` is the database's time as it's saved, so a long sync comes after the changes by hand that were saved while it ran. If that clock goes back, each `at` is a microsecond after the last until it catches up.
+- What existed when the history began has `"by": {"opening": true}` and an empty `why`.
+- A rename adds `revoked` for the old name and `granted` for the new one, for each grant. Renaming someone who has no seat, or a group that has no grant, adds no entry.
+- The history and its lookups go by name. So someone who is added under a leaver's name shares their entries, and the two count as one in usage. A renamed person's seats are held `since` the rename, and usage over a span that includes it counts both names.
+- An empty `product` or `person` is an unknown name, so it matches no entry.
+- A lookup includes a change that was made exactly at its time, and a future time sees what's held now.
+- A time is checked for its form (400), then the product (404), and then that the history had begun (409 `before_history`). Usage gets that 409 if its `from` is too early.

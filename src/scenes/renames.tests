@@ -90,7 +90,7 @@ test "a renamed person keeps their grants and seats with none to spare, and the 
       "paint bought 1",
     ]
 
-    // The lookups go by name, as README.md says.
+    // The lookups go by name, as NOTES.md says.
     at = time_of(root, "cad revoked ann")
     expect root.get("/people/ann.lee").text_at("seats.0.since") == at
     expect holders_at(root, just_before(at), "mail").text_at("items.0.person") == "ann"
